@@ -1,5 +1,7 @@
 // Small leagues that several modules' tests share.
-import ./league { Match, Score }
+import arrays
+import ./league { Column, Match, Score }
+import ./standings { Row, Table }
 
 // Builds a league from its scores, in the order of the fixtures: 0 v 1, 0 v 2, 1 v 2, 0 v 3 and so
 // on. A score is written as "2-1", or as "-" if the match hasn't been played.
@@ -17,3 +19,13 @@ pub fn matches_of(team_count: Size, scores: Str) -> List<Match> {
 }
 
 fn number(text: Str) -> Size { Size(text.to_int() else panic("expected a number")) }
+
+// Builds a table from a line for each team, such as "2 1 ? 0 3 ? 4", where ? is a smudge.
+pub fn table_of(lines: [Str]) -> Table {
+  Table {
+    rows: lines.map(line => {
+      entries = line.words().map(word => word.to_int())
+      Row { entries: arrays.map(Column.all, column => entries[Int(column)]) }
+    }),
+  }
+}

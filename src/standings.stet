@@ -42,3 +42,25 @@ fn row_of(matches: [Match], team: Team) -> Row {
     entries: arrays.map(Column.all, column => some(matches.sum(game => game.share(team, column)))),
   }
 }
+
+// What's left of a team's row for its other matches to add up to.
+pub fn Row.without(self, game: Match, team: Team) -> Row {
+  claim every column: Column {
+    result.get(column) == @get(column).map(entry => entry - game.share(team, column))
+  }
+
+  Row {
+    entries: arrays.map(
+      Column.all,
+      column => @get(column).map(entry => entry - game.share(team, column)),
+    ),
+  }
+}
+
+pub fn Table.smudged(self, cell: Cell) -> Table {
+  require cell.team < @rows.size
+
+  var rows = @rows
+  rows[cell.team].entries[Int(cell.column)] = none
+  Table { rows }
+}
