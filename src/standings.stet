@@ -59,6 +59,12 @@ pub fn Row.without(self, game: Match, team: Team) -> Row {
 
 pub fn Table.smudged(self, cell: Cell) -> Table {
   require cell.team < @rows.size
+  claim result.rows.size == @rows.size
+  claim every other: Cell {
+    if other.team < @rows.size {
+      result.get(other) == if other == cell { none } else { @get(other) }
+    }
+  }
 
   var rows = @rows
   rows[cell.team].entries[Int(cell.column)] = none
