@@ -1,0 +1,71 @@
+// Invents teams and plays their tournament.
+import random
+import ./league { Goals, Match, Score, is_round_robin }
+
+// With more teams, a table almost never settles its results.
+pub type TeamCount = Int where 3 <= it <= 6, "must be from 3 to 6"
+
+// The nth team's name starts with the nth letter, so that an initial is enough to jot it down.
+const villages: List<List<Text>> = [
+  ["Ashby", "Alder", "Arden", "Amble", "Acorn"],
+  ["Brill", "Barton", "Birch", "Bexley", "Brook"],
+  ["Combe", "Croft", "Calder", "Cowley", "Chart"],
+  ["Denby", "Dale", "Dunmow", "Darley", "Dunton"],
+  ["Elton", "Eyam", "Esher", "Elmley", "Eastry"],
+  ["Fenby", "Frome", "Foxton", "Firle", "Farley"],
+]
+
+const endings: List<Text> = [
+  "Rovers", "United", "Town", "Athletic", "Wanderers", "Albion", "Rangers", "Swifts", "Old Boys",
+]
+
+pub data Club { village: Text, ending: Text }
+
+// The clubs are in alphabetical order, since a table in order of points would give hints.
+pub fn invent_clubs(team_count: TeamCount, edit rng: random.Rng) -> List<Club> {
+  var clubs = List<Club>()
+  for team, ending in rng.sample(endings, team_count) {
+    village = rng.choice(villages[team]) else panic("each letter has villages")
+    clubs.push(Club { village, ending })
+  }
+
+  clubs
+}
+
+pub fn match_count(team_count: TeamCount) -> Size { team_count * (team_count - 1) / 2 }
+
+// Picks how far the season has got, which is at least two thirds of the way.
+pub fn pick_played(team_count: TeamCount, edit rng: random.Rng) -> Size {
+  all = match_count(team_count)
+  all - rng.between(0, all / 3)
+}
+
+// Plays so many of the fixtures, picked at random, and leaves the rest without a score.
+pub fn play(team_count: TeamCount, played: Size, edit rng: random.Rng) -> List<Match> {
+  require played <= match_count(team_count)
+  claim is_round_robin(result, team_count)
+
+  strengths = List.filled_by(team_count, _ => 0.65 + 0.7 * rng.float())
+  var matches = league.fixtures(team_count)
+  for at in rng.sample(List.filled_by(matches.size, at => at), played) {
+    invariant is_round_robin(matches, team_count)
+
+    edge = strengths[matches[at].home] / strengths[matches[at].away]
+    matches[at].score = Score { home: attack(edge, edit rng), away: attack(1.0 / edge, edit rng) }
+  }
+
+  matches
+}
+
+const chances_per_match = 6
+const even_odds_of_scoring = 0.2
+
+// The goals of a team that's `edge` times as strong as its opponent.
+fn attack(edge: F64, edit rng: random.Rng) -> Goals {
+  var goals = 0
+  for _ in 0..chances_per_match {
+    if rng.chance(even_odds_of_scoring * edge) { goals += 1 }
+  }
+
+  goals
+}
