@@ -1,0 +1,123 @@
+// Lays out an issue as an SVG page.
+import random
+import ./ink
+import ./issue { Issue }
+import ./league { Column, points_for_win }
+import ./season { Club }
+import ./standings { Table }
+import ./svg { Sheet, Style, gray, green, left, pale, right, white }
+
+const title = "Recover the Match Scores"
+const row_height = 40
+const heading_height = 28
+const name_width = 204
+
+pub fn draw(issue: Issue) -> Text {
+  var sheet = Sheet.new()
+  sheet.y = 44
+  draw_puzzle(edit sheet, issue.clubs, issue.puzzle.standings, issue.request.seed)
+  sheet.y += 40
+  sheet.document(title)
+}
+
+// This isn't given the results, so it can't give them away.
+fn draw_puzzle(edit sheet: Sheet, clubs: [Club], standings: Table, seed: Int) {
+  draw_masthead(edit sheet, title, seed)
+  for line in [
+    "Ink has been spilled on the league table, and the fixture book is lost. The season may not be over: no two",
+    "teams meet more than once, and some may not have met yet. A win earns {points_for_win} points and a draw earns 1.",
+    "Which matches have been played, and what was the score of each? There is only one answer.",
+  ] {
+    sheet.y += 21
+    sheet.write(left, sheet.y, line, Style { size: 14 })
+  }
+
+  draw_heading(edit sheet, "The table", "The teams are in alphabetical order.")
+  draw_table(edit sheet, clubs, standings, seed)
+  draw_heading(
+    edit sheet,
+    "The results",
+    "Put the goals of the team on the left first. Cross out any match that hasn’t been played.",
+  )
+  draw_grid(edit sheet, clubs)
+}
+
+fn draw_masthead(edit sheet: Sheet, words: Str, seed: Int) {
+  sheet.y += 30
+  sheet.write(left, sheet.y, words, Style { size: 32, color: green, is_bold: true })
+  sheet.write(right, sheet.y, "No. {seed}", Style { size: 14, color: gray, anchor: :end })
+  sheet.box(left, sheet.y + 12, right - left, 3, green)
+  sheet.y += 22
+}
+
+fn draw_heading(edit sheet: Sheet, words: Str, note: Str) {
+  sheet.y += 42
+  sheet.write(left, sheet.y, words, Style { size: 18, color: green, is_bold: true })
+  sheet.write(right, sheet.y, note, Style { size: 12, color: gray, anchor: :end })
+  sheet.y += 10
+}
+
+// A band of headings, which share the space to the right of the teams' names. Returns the width of
+// each.
+fn draw_band(edit sheet: Sheet, headings: [Text]) -> Int {
+  step = (right - left - name_width) / headings.size
+  sheet.box(left, sheet.y, right - left, heading_height, green)
+  for at, heading in headings {
+    style = Style { size: 14, color: white, anchor: :middle, is_bold: true }
+    sheet.write(center_of(at, step), sheet.y + 19, heading, style)
+  }
+
+  sheet.y += heading_height
+  step
+}
+
+fn center_of(column: Int, step: Int) -> Int { left + name_width + column * step + step / 2 }
+
+fn start_row(edit sheet: Sheet, at: Int, club: Club) {
+  if at % 2 == 1 { sheet.box(left, sheet.y, right - left, row_height, pale) }
+  sheet.write(left + 12, sheet.y + 26, "{club.village} {club.ending}", Style {
+    size: 16,
+    is_bold: true,
+  })
+}
+
+fn draw_table(edit sheet: Sheet, clubs: [Club], standings: Table, seed: Int) {
+  var rng = random.stream(seed, 1)
+  step = draw_band(edit sheet, Column.all.map(column => column.heading))
+  for team, row in standings.rows {
+    start_row(edit sheet, team, clubs[team])
+    for at, column in Column.all {
+      match row.get(column) {
+        some(entry) => sheet.write(center_of(at, step), sheet.y + 27, "{entry}", Style {
+          size: 20,
+          anchor: :middle,
+        })
+        none => sheet.add(ink.smudge(center_of(at, step), sheet.y + row_height / 2, edit rng))
+      }
+    }
+
+    sheet.y += row_height
+  }
+
+  sheet.box(left, sheet.y, right - left, 1, green)
+  sheet.y += 18
+  legend = "P played  ·  W won  ·  D drawn  ·  L lost  ·  F goals scored  ·  A goals conceded  ·  Pts points"
+  sheet.write(right, sheet.y, legend, Style { size: 12, color: gray, anchor: :end })
+}
+
+// A staircase with one pair of boxes for each two teams.
+fn draw_grid(edit sheet: Sheet, clubs: [Club]) {
+  step = draw_band(edit sheet, clubs[1..].map(club => "v {club.village}"))
+  for home in 0..clubs.size - 1 {
+    start_row(edit sheet, home, clubs[home])
+    for away in home + 1..clubs.size {
+      x = center_of(away - 1, step)
+      for box_left in [x - 37, x + 9] { sheet.box(box_left, sheet.y + 6, 28, 28, white, gray) }
+      sheet.write(x, sheet.y + 25, "–", Style { size: 16, color: gray, anchor: :middle })
+    }
+
+    sheet.y += row_height
+  }
+
+  sheet.box(left, sheet.y, right - left, 1, green)
+}
