@@ -1,0 +1,84 @@
+// What's known about a team's games: either all of them, or just its match with one opponent.
+import ../league { Column, points_for_win }
+import ./ranges { Range, at_least, at_most, between, exactly }
+
+// The table's columns, and goal difference, which it doesn't show.
+pub type Stat = played | won | drawn | lost | scored | conceded | difference | points
+
+pub table stat_of(column: Column) -> Stat {
+  :played   => :played
+  :won      => :won
+  :drawn    => :drawn
+  :lost     => :lost
+  :scored   => :scored
+  :conceded => :conceded
+  :points   => :points
+}
+
+pub data Record { ranges: [Range; 8] }
+
+pub fn Record.get(self, stat: Stat) -> Range { @ranges[Int(stat)] }
+
+pub fn Record.set(edit self, stat: Stat, range: Range) { @ranges[Int(stat)] = range }
+
+// All that can be said of a team that has played at most so many games.
+pub fn Record.blank(games: Size) -> Record {
+  var record = Record { ranges: [at_least(0); 8] }
+  for stat in [Stat.played, Stat.won, Stat.drawn, Stat.lost] { record.set(stat, between(0, games)) }
+  record.set(:difference, Range {})
+  record.set(:points, between(0, points_for_win * games))
+  record
+}
+
+// Tries every mix of wins, draws and losses, and narrows each range to what those that fit allow.
+// Returns none if none fits.
+pub fn Record.tightened(self) -> Record? {
+  games = @get(:played).high else panic("a record starts with a limit on its games")
+  var allowed: Record? = none
+  for won in 0..=games {
+    if not @get(:won).has(won) { continue }
+    for drawn in 0..=games - won {
+      if not @get(:drawn).has(drawn) { continue }
+      for lost in 0..=games - won - drawn {
+        mix = @with_mix(won, drawn, lost) else continue
+        allowed = if allowed is some(others) { others.span(mix) } else { mix }
+      }
+    }
+  }
+
+  allowed
+}
+
+fn Record.with_mix(self, won: Int, drawn: Int, lost: Int) -> Record? {
+  played = won + drawn + lost
+  var record = self
+  for (stat, count) in [
+    (Stat.lost, lost),
+    (Stat.played, played),
+    (Stat.points, points_for_win * won + drawn),
+    (Stat.won, won),
+    (Stat.drawn, drawn),
+  ] {
+    if not @get(stat).has(count) { return none }
+    record.set(stat, exactly(count))
+  }
+
+  // A win takes a goal, and only a loss can undo what it adds to the goal difference.
+  scored = @get(:scored).intersection(if played == 0 { exactly(0) } else { at_least(won) })
+  conceded = @get(:conceded).intersection(if played == 0 { exactly(0) } else { at_least(lost) })
+  var difference = @get(:difference).intersection(scored.minus(conceded))
+  if lost == 0 { difference = difference.intersection(at_least(won)) }
+  if won == 0 { difference = difference.intersection(at_most(-lost)) }
+  if scored.is_empty() or conceded.is_empty() or difference.is_empty() { return none }
+
+  record.set(:scored, scored.intersection(conceded.plus(difference)))
+  record.set(:conceded, conceded.intersection(scored.minus(difference)))
+  record.set(:difference, difference)
+  record
+}
+
+fn Record.span(self, other: Record) -> Record {
+  var record = self
+  for stat in Stat.all { record.set(stat, @get(stat).span(other.get(stat))) }
+  record
+}
