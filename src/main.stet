@@ -6,7 +6,7 @@ import ./season { TeamCount }
 
 // Makes a puzzle from a smudged league table, as an SVG page.
 data Options {
-  teams: TeamCount = 4,  // how many teams there are, from 3 to 6
+  teams: TeamCount = 4,  // how many teams there are, from 3 to 5
   played: Size?,         // how many matches have been played (default: two thirds or more)
   seed: Int?,            // the puzzle's number (default: a new one)
   out: cli.File?,        // where to save the page (default: print it)

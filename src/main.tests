@@ -17,8 +17,8 @@ test "a puzzle's number makes it again, printed or saved" with scenarios {
 test "a league that can't be played is refused" with scenarios {
   with_tool(() => {
     for (arguments, message) in [
-      ("--teams 2", "must be from 3 to 6"),
-      ("--teams 7", "must be from 3 to 6"),
+      ("--teams 2", "must be from 3 to 5"),
+      ("--teams 6", "must be from 3 to 5"),
       ("--played 7", "4 teams have only 6 matches"),
       ("--played -1", "--played"),
     ] {

@@ -2,8 +2,8 @@
 import random
 import ./league { Goals, Match, Score, is_round_robin }
 
-// With more teams, a table almost never settles its results.
-pub type TeamCount = Int where 3 <= it <= 6, "must be from 3 to 6"
+// With more teams, a finished table almost never settles its results.
+pub type TeamCount = Int where 3 <= it <= 5, "must be from 3 to 5"
 
 // The nth team's name starts with the nth letter, so that an initial is enough to jot it down.
 const villages: List<List<Text>> = [
@@ -12,7 +12,6 @@ const villages: List<List<Text>> = [
   ["Combe", "Croft", "Calder", "Cowley", "Chart"],
   ["Denby", "Dale", "Dunmow", "Darley", "Dunton"],
   ["Elton", "Eyam", "Esher", "Elmley", "Eastry"],
-  ["Fenby", "Frome", "Foxton", "Firle", "Farley"],
 ]
 
 const endings: List<Text> = [
