@@ -1,0 +1,34 @@
+import random
+import ../examples { table_of }
+import ../puzzle { Puzzle }
+import ../season { TeamCount }
+import ./truth { is_true_of }
+
+test "a table that doesn't settle the results has no chain, and nor has an impossible one" {
+  expect deduce(table_of(["2 1 0 1 1 1 3", "2 1 0 1 1 1 3", "2 1 0 1 1 1 3"])) is none
+  expect deduce(table_of(["2 2 0 0 2 0 6", "2 2 0 0 2 0 6", "? ? ? ? 0 ? ?"])) is none
+}
+
+test "a chain uses only what came before, and ends at the results" (
+  team_count: TeamCount,
+  seed: Int,
+) {
+  var rng = random.new(seed)
+  results = season.play(team_count, rng.between(0, season.match_count(team_count)), edit rng)
+  puzzle = Puzzle.of(results, team_count, edit rng) else return
+  steps = deduce(puzzle.standings) else return
+
+  var stated = facts.given_by(puzzle.standings)
+  for step in steps {
+    expect step.premises.all(fact => stated.has(fact))
+    expect leads_to(step.rule, from_truths(team_count, step.premises), step.conclusions)
+    expect step.conclusions.all(fact => is_true_of(fact, results) and not stated.has(fact))
+    stated.extend(step.conclusions)
+  }
+
+  known = from_truths(team_count, stated)
+  for game in results {
+    expect known.verdict(game.home, game.away)
+      == (game.score.map(score => facts.Verdict.ended(score)) else :not_played)
+  }
+}
