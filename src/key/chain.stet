@@ -68,7 +68,7 @@ fn leads_to(rule: Rule, known: Knowledge, conclusions: [Fact]) -> Bool {
 
 // Drops facts for as long as the rest are enough. Where there's a choice, it keeps those that the
 // key needs anyway, and then those that were found first.
-fn fewest(
+pub fn fewest(
   team_count: Size,
   all: [Fact],
   needed: Set<Fact>,

@@ -105,6 +105,15 @@ fn Knowledge.narrow(edit self, fact: Fact) -> Bool {
   true
 }
 
+// Whether `team` won, drew or lost this match, if that's known.
+pub fn Knowledge.outcome(self, team: Team, opponent: Team) -> Stat? {
+  for stat in [Stat.won, Stat.drawn, Stat.lost] {
+    if @get(share(team, opponent, stat)).value() == 1 { return stat }
+  }
+
+  none
+}
+
 pub type Verdict = open | not_played | ended(Score)
 
 pub fn Knowledge.verdict(self, home: Team, away: Team) -> Verdict {

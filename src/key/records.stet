@@ -3,7 +3,16 @@ import ../league { Column, points_for_win }
 import ./ranges { Range, at_least, at_most, between, exactly }
 
 // The table's columns, and goal difference, which it doesn't show.
-pub type Stat = played | won | drawn | lost | scored | conceded | difference | points
+pub table Stat | plural: Str {
+  played       | "games"
+  won          | "wins"
+  drawn        | "draws"
+  lost         | "losses"
+  scored       | "goals scored"
+  conceded     | "goals conceded"
+  difference   | "margins"
+  points       | "points"
+}
 
 pub table stat_of(column: Column) -> Stat {
   :played   => :played
