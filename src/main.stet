@@ -1,7 +1,7 @@
 import cli
 import io
 import ./issue { Issue, Request }
-import ./page
+import ./page { Parts }
 import ./season { TeamCount }
 
 // Makes a puzzle from a smudged league table, as an SVG page.
@@ -9,11 +9,16 @@ data Options {
   teams: TeamCount = 4,  // how many teams there are, from 3 to 5
   played: Size?,         // how many matches have been played (default: two thirds or more)
   seed: Int?,            // the puzzle's number (default: a new one)
+  show: Parts = :both,   // what goes on the page
   out: cli.File?,        // where to save the page (default: print it)
 }
 
 Options is cli.Cli {
-  teams as "--teams N", played as "--played N", seed as "--seed N", out as "-o --out FILE"
+  teams as "--teams N",
+  played as "--played N",
+  seed as "--seed N",
+  show as "--show",
+  out as "-o --out FILE"
 }
 
 // A new puzzle's number is short enough to copy from the page.
@@ -29,7 +34,10 @@ fn main() -> u8 {
   }
 
   seed = options.seed else Random.below(new_seeds)
-  drawn = page.draw(Issue(Request { seed, team_count: options.teams, played: options.played }))
+  drawn = page.draw(
+    Issue(Request { seed, team_count: options.teams, played: options.played }),
+    options.show,
+  )
   io.save_or_print(options.out?.path(), add => add(drawn)) catch e {
     return io.report(1, "match-scores: {e}")
   }

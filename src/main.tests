@@ -14,6 +14,20 @@ test "a puzzle's number makes it again, printed or saved" with scenarios {
   })
 }
 
+test "the puzzle and its key can be printed apart" with scenarios {
+  with_tool(() => {
+    for (show, has_puzzle, has_key) in [
+      ("both", true, true),
+      ("puzzle", true, false),
+      ("key", false, true),
+    ] {
+      page_text = run_command("--seed 5 --show {show}").stdout
+      expect page_text.contains("smudge") == has_puzzle
+      expect page_text.contains("The Key") == has_key and page_text.contains("So they") == has_key
+    }
+  })
+}
+
 test "a league that can't be played is refused" with scenarios {
   with_tool(() => {
     for (arguments, message) in [

@@ -1,8 +1,10 @@
 // Lays out an issue as an SVG page.
 import random
+import ./columns
 import ./ink
 import ./issue { Issue }
-import ./league { Column, points_for_win }
+import ./key/story
+import ./league { Column, Match, Score, points_for_win }
 import ./season { Club }
 import ./standings { Table }
 import ./svg { Sheet, Style, gray, green, left, pale, right, white }
@@ -12,10 +14,17 @@ const row_height = 40
 const heading_height = 28
 const name_width = 204
 
-pub fn draw(issue: Issue) -> Text {
+pub type Parts = both | puzzle | key
+
+pub fn draw(issue: Issue, parts: Parts) -> Text {
   var sheet = Sheet.new()
   sheet.y = 44
-  draw_puzzle(edit sheet, issue.clubs, issue.puzzle.standings, issue.request.seed)
+  if parts != :key {
+    draw_puzzle(edit sheet, issue.clubs, issue.puzzle.standings, issue.request.seed)
+  }
+
+  if parts == :both { draw_fold(edit sheet) }
+  if parts != :puzzle { draw_key(edit sheet, issue) }
   sheet.y += 40
   sheet.document(title)
 }
@@ -39,7 +48,28 @@ fn draw_puzzle(edit sheet: Sheet, clubs: [Club], standings: Table, seed: Int) {
     "The results",
     "Put the goals of the team on the left first. Cross out any match that hasn’t been played.",
   )
-  draw_grid(edit sheet, clubs)
+  draw_grid(edit sheet, clubs, answers: [])
+}
+
+fn draw_fold(edit sheet: Sheet) {
+  sheet.y += 52
+  for x in 0..svg.width by 12 { sheet.box(x, sheet.y, 6, 1, gray) }
+  sheet.write(svg.width / 2, sheet.y - 6, "Fold here to hide the key", Style {
+    size: 11,
+    color: gray,
+    anchor: :middle,
+  })
+
+  sheet.y += 30
+}
+
+fn draw_key(edit sheet: Sheet, issue: Issue) {
+  draw_masthead(edit sheet, "The Key", issue.request.seed)
+  sheet.y += 8
+  draw_grid(edit sheet, issue.clubs, issue.puzzle.results)
+  draw_heading(edit sheet, "How to get there", "A number in brackets points to an earlier step.")
+  names = issue.clubs.map(club => club.village)
+  columns.draw(edit sheet, story.tell(issue.key, names), names)
 }
 
 fn draw_masthead(edit sheet: Sheet, words: Str, seed: Int) {
@@ -105,19 +135,34 @@ fn draw_table(edit sheet: Sheet, clubs: [Club], standings: Table, seed: Int) {
   sheet.write(right, sheet.y, legend, Style { size: 12, color: gray, anchor: :end })
 }
 
-// A staircase with one pair of boxes for each two teams.
-fn draw_grid(edit sheet: Sheet, clubs: [Club]) {
+// A staircase with a place for each two teams, which is blank unless `answers` has their match.
+fn draw_grid(edit sheet: Sheet, clubs: [Club], answers: [Match]) {
   step = draw_band(edit sheet, clubs[1..].map(club => "v {club.village}"))
   for home in 0..clubs.size - 1 {
     start_row(edit sheet, home, clubs[home])
     for away in home + 1..clubs.size {
       x = center_of(away - 1, step)
-      for box_left in [x - 37, x + 9] { sheet.box(box_left, sheet.y + 6, 28, 28, white, gray) }
-      sheet.write(x, sheet.y + 25, "–", Style { size: 16, color: gray, anchor: :middle })
+      match answers.first_where(game => game.home == home and game.away == away) {
+        some(game) => draw_answer(edit sheet, x, game.score)
+        none => draw_blank(edit sheet, x)
+      }
     }
 
     sheet.y += row_height
   }
 
   sheet.box(left, sheet.y, right - left, 1, green)
+}
+
+fn draw_blank(edit sheet: Sheet, x: Int) {
+  for box_left in [x - 37, x + 9] { sheet.box(box_left, sheet.y + 6, 28, 28, white, gray) }
+  sheet.write(x, sheet.y + 25, "–", Style { size: 16, color: gray, anchor: :middle })
+}
+
+fn draw_answer(edit sheet: Sheet, x: Int, score: Score?) {
+  if score is some(goals) {
+    sheet.write(x, sheet.y + 27, "{goals.home} – {goals.away}", Style { size: 20, anchor: :middle })
+  } else {
+    sheet.write(x, sheet.y + 25, "not played", Style { size: 13, color: gray, anchor: :middle })
+  }
 }

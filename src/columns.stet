@@ -1,0 +1,75 @@
+// Sets the key's paragraphs in two columns of about the same length.
+import ./key/story { Paragraph, Settled }
+import ./svg { Sheet, Style, green, left, right }
+import ./wrap
+
+const font_size = 12
+const line_height = 16
+const paragraph_gap = 9
+const gutter = 24
+const number_width = 24
+const column_width = (right - left - gutter) / 2
+
+data Line { words: Text, color: Str, is_bold: Bool }
+
+pub fn draw(edit sheet: Sheet, paragraphs: [Paragraph], names: [Text]) {
+  blocks = paragraphs.map(paragraph => lines_of(paragraph, names))
+  split = best_split(blocks.map(block => block.size * line_height + paragraph_gap))
+  top = sheet.y
+  var bottom = top, x = left
+  for at, block in blocks {
+    if at == split {
+      x += column_width + gutter
+      sheet.y = top
+    }
+
+    draw_block(edit sheet, x, at + 1, block)
+    bottom = max(bottom, sheet.y)
+  }
+
+  sheet.y = bottom
+}
+
+// How many blocks go in the first column, so that the longer column is as short as it can be.
+fn best_split(heights: [Int]) -> Int {
+  longer = List.filled_by(heights.size, at => max(heights[..at + 1].sum(), heights[at + 1..].sum()))
+  1 + (longer.find_min_by(height => height) else panic("a key has at least one step"))
+}
+
+fn draw_block(edit sheet: Sheet, x: Int, number: Int, block: [Line]) {
+  sheet.y += paragraph_gap
+  style = Style { size: font_size, color: green, anchor: :end, is_bold: true }
+  sheet.write(x + number_width - 7, sheet.y + line_height, "{number}.", style)
+  for line in block {
+    sheet.y += line_height
+    sheet.write(x + number_width, sheet.y, line.words, Style {
+      size: font_size,
+      color: line.color,
+      is_bold: line.is_bold,
+    })
+  }
+}
+
+fn lines_of(paragraph: Paragraph, names: [Text]) -> List<Line> {
+  var lines: List<Line> = [Line { words: paragraph.topic, color: svg.black, is_bold: true }]
+  for words in wrap.lines(paragraph.reasoning, font_size, column_width - number_width) {
+    lines.push(Line { words, color: svg.black, is_bold: false })
+  }
+
+  for settled in paragraph.settled {
+    lines.push(Line { words: announcement(settled, names), color: green, is_bold: true })
+  }
+
+  lines
+}
+
+fn announcement(settled: Settled, names: [Text]) -> Text {
+  (home, away) = (names[settled.game.home], names[settled.game.away])
+  match settled.game.score {
+    some(score) => "→ {home} {score.home}–{score.away} {away}{settled.citation}"
+    none => "→ {home} v {away} not played{settled.citation}"
+  }
+}
+
+expect best_split([10, 10, 10]) == 1
+expect best_split([5, 5, 5, 20]) == 3
