@@ -1,0 +1,199 @@
+#!/usr/bin/env python3
+"""Reads pages from the built program, $PROGRAM, as a subscriber would, and checks them.
+
+It shares nothing with the program: it solves each table by its own search, and checks every
+sentence of the key against that solution. An argument sets how many seeds to try.
+"""
+import functools
+import itertools
+import os
+import re
+import subprocess
+import sys
+import xml.etree.ElementTree as xml
+
+P, W, D, L, F, A, PTS = range(7)
+
+
+def read_page(*arguments):
+    """Returns the page's words in order, with None for each smudge."""
+    page = subprocess.run([os.environ["PROGRAM"], *arguments], check=True, capture_output=True)
+    shapes = [s for s in xml.fromstring(page.stdout) if s.tag.endswith(("}text", "}g"))]
+    return [None if shape.get("class") == "smudge" else shape.text for shape in shapes]
+
+
+def earned(score):
+    if score is None:
+        return (0,) * 7
+    ours, theirs = score
+    won, drawn = ours > theirs, ours == theirs
+    return (1, won, drawn, ours < theirs, ours, theirs, 3 * won + drawn)
+
+
+def goal_limit(table, team, opponent):
+    return min((n for n in (table[team][F], table[opponent][A]) if n is not None), default=None)
+
+
+def is_limited(table):
+    pairs = itertools.permutations(range(len(table)), 2)
+    return all(goal_limit(table, *pair) is not None for pair in pairs)
+
+
+@functools.cache
+def is_in_reach(row, games):
+    """Whether some wins, draws and losses in at most so many games agree with this row."""
+    for won, drawn, lost in itertools.product(range(games + 1), repeat=3):
+        played = won + drawn + lost
+        least = (played, won, drawn, lost, won, lost, 3 * won + drawn)
+        if played <= games and all(
+                n is None or n == k or (n > k and column in (F, A) and played > 0)
+                for column, (n, k) in enumerate(zip(row, least))):
+            return True
+    return False
+
+
+def solutions(table, pairs):
+    """Yields each way to score these pairs, as a dictionary that has both teams' views."""
+    if not pairs:
+        yield {}
+        return
+    (home, away), *later = pairs
+    games_left = {team: sum(team in pair for pair in later) for team in (home, away)}
+    goals = [range(goal_limit(table, *pair) + 1) for pair in ((home, away), (away, home))]
+    for score in [None, *itertools.product(*goals)]:
+        views = {(home, away): score, (away, home): score and score[::-1]}
+        rest = list(table)
+        for (team, _), view in views.items():
+            rest[team] = tuple(None if n is None else n - k for n, k in zip(rest[team], earned(view)))
+            if not is_in_reach(rest[team], games_left[team]):
+                break
+        else:
+            for others in solutions(rest, later):
+                yield {**views, **others}
+
+
+def first_two(table):
+    pairs = list(itertools.combinations(range(len(table)), 2))
+    return list(itertools.islice(solutions(table, pairs), 2))
+
+
+def is_amount(words, n):
+    """Whether n is "no", "at most 2", "1 or 2", "+3 or better" and so on."""
+    numbers = [int(k) for k in re.findall(r"-?\d+", words.replace("−", "-"))] or [0]
+    if "least" in words or "better" in words:
+        return n >= numbers[0]
+    if "most" in words or "worse" in words:
+        return n <= numbers[0]
+    return numbers[0] <= n <= numbers[-1]
+
+
+AMOUNT = r"(no|(?:at least |at most )?[+−]?\d+(?: (?:or|to) [+−]?\d+| or better| or worse)?)"
+ROW_PHRASES = [
+    (rf"{verb} {AMOUNT} {noun}s?", lambda row, column=column: row[column])
+    for column, (verb, noun) in enumerate(
+        [("played", "game"), ("won", "game"), ("drew", "game"), ("lost", "game"),
+         ("scored", "goal"), ("conceded", "goal"), ("took", "point")])
+] + [(rf"had a goal difference of {AMOUNT}", lambda row: row[F] - row[A])]
+
+# @ stands for a list of opponents. Each test gets what the match earned, and the phrase's numbers.
+MATCH_PHRASES = [
+    (r"beat @ (\d+)–(\d+)", lambda m, f, a: m[W] and (m[F], m[A]) == (int(f), int(a))),
+    (r"drew (\d+)–(\d+) with @", lambda m, f, a: m[D] and (m[F], m[A]) == (int(f), int(a))),
+    (r"lost (\d+)–(\d+) to @", lambda m, f, a: m[L] and (m[F], m[A]) == (int(f), int(a))),
+    (rf"beat @ by {AMOUNT} goals?", lambda m, n: m[W] and is_amount(n, m[F] - m[A])),
+    (rf"lost to @ by {AMOUNT} goals?", lambda m, n: m[L] and is_amount(n, m[A] - m[F])),
+    (r"didn’t beat @ by more than (\d+)", lambda m, n: m[F] - m[A] <= int(n)),
+    (r"didn’t lose to @ by more than (\d+)", lambda m, n: m[A] - m[F] <= int(n)),
+    (r"neither beat nor lost to @", lambda m: m[F] == m[A]),
+    (rf"scored {AMOUNT} against @", lambda m, n: is_amount(n, m[F])),
+    (rf"conceded {AMOUNT} to @", lambda m, n: is_amount(n, m[A])),
+    (r"didn’t score against @", lambda m: m[F] == 0),
+    (r"conceded nothing to @", lambda m: m[A] == 0),
+    (r"played @", lambda m: m[P]), (r"didn’t play @", lambda m: not m[P]),
+    (r"beat @", lambda m: m[W]), (r"didn’t beat @", lambda m: not m[W]),
+    (r"drew with @", lambda m: m[D]), (r"didn’t draw with @", lambda m: not m[D]),
+    (r"lost to @", lambda m: m[L]), (r"didn’t lose to @", lambda m: not m[L]),
+]
+
+
+def check_phrase(text, team, names, results):
+    """Checks the phrase that the text starts with, and returns what follows it."""
+    row = [sum(c) for c in zip(*(earned(s) for (t, _), s in results.items() if t == team))]
+    for pattern, value in ROW_PHRASES:
+        if found := re.match(pattern + "(?: in all)?", text):
+            assert is_amount(found[1], value(row)), text
+            return text[found.end():]
+
+    name = f"(?:{'|'.join(names)})"
+    # A name with a verb after it starts the next clause.
+    opponents = rf"(?:each of )?{name}(?:(?:, | and | or ){name}(?! (?:beat|drew|lost)))*"
+    for pattern, holds in MATCH_PHRASES:
+        if found := re.match(pattern.replace("@", opponents), text):
+            for opponent in re.findall(name, found[0]):
+                assert holds(earned(results[team, names.index(opponent)]), *found.groups()), text
+            return text[found.end():]
+    raise AssertionError(f"can't read: {text}")
+
+
+def check_reasoning(text, names, results):
+    text = re.sub(r" \[[\d, ]+\]", "", text)
+    text = re.sub(r"^The(re are as many| \w+( differences)? add up to) [^.]*\. ", "", text)
+    team = None
+    while text != ".":
+        start = re.match(rf"(?:\. So |\. That means |[,;] | and )?(?:they |({'|'.join(names)}) )?", text)
+        team = names.index(start[1]) if start[1] else team
+        text = check_phrase(text[start.end():], team, names, results)
+
+
+def check_key(words, names, results):
+    pairs = list(itertools.combinations(range(len(names)), 2))
+    start = words.index("How to get there")
+    grid = [w for w in words[words.index("The Key"):start] if re.match(r"\d+ – |not played", w)]
+    assert grid == ["%d – %d" % results[p] if results[p] else "not played" for p in pairs]
+
+    steps = []
+    for word in words[start + 2:]:
+        if word == f"{len(steps) + 1}.":
+            steps.append([])
+        else:
+            steps[-1].append(word)
+
+    announced = []
+    for number, (_topic, *lines) in enumerate(steps, 1):
+        cited = re.findall(r"\d+", " ".join(re.findall(r"\[.*?\]", " ".join(lines))))
+        assert all(1 <= int(earlier) < number for earlier in cited), lines
+        check_reasoning(" ".join(line for line in lines if line[0] != "→"), names, results)
+        announced += [line.split(" [")[0] for line in lines if line[0] == "→"]
+
+    assert sorted(announced) == sorted(
+        "→ %s %d–%d %s" % (names[h], *results[h, a], names[a]) if results[h, a]
+        else f"→ {names[h]} v {names[a]} not played" for h, a in pairs)
+
+
+def check_page(team_count, *arguments):
+    print("--teams", team_count, *arguments, flush=True)
+    words = read_page("--teams", str(team_count), *arguments)
+    start = words.index("Pts") + 1
+    rows = [words[start + 8 * team:start + 8 * team + 8] for team in range(team_count)]
+    names = [row[0].split()[0] for row in rows]
+    table = [[word and int(word) for word in row[1:]] for row in rows]
+
+    assert is_limited(table)
+    [results] = first_two(table)
+    for team, column in itertools.product(range(team_count), range(7)):
+        smudged = [list(row) for row in table]
+        smudged[team][column] = None
+        assert smudged == table or not is_limited(smudged) or len(first_two(smudged)) == 2
+
+    blank_grid = words[words.index("The results"):words.index("The Key")]
+    assert blank_grid.count("–") == len(results) // 2 and not re.search(r"\d", "".join(blank_grid))
+    check_key(words, names, results)
+
+
+for seed in range(int(sys.argv[1]) if len(sys.argv) > 1 else 20):
+    check_page(3, "--seed", str(seed))
+    check_page(4, "--seed", str(seed))
+    if seed % 10 == 0:
+        check_page(5, "--seed", str(seed))
+check_page(5, "--seed", "1", "--played", "10")
+check_page(5, "--seed", "1", "--played", "0")
