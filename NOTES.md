@@ -15,3 +15,16 @@
 6. Each step of the key follows from the table and the steps before it, and the key reaches every
    result.
 7. The puzzle doesn't give away what's under a smudge.
+
+## Other rules
+- A win earns 3 points and a draw earns 1. There's no home advantage.
+- The table has the columns P, W, D, L, F, A and Pts, and any of them may be smudged.
+- Which matches have been played is part of the answer, so a 0–0 draw and an unplayed match count as
+  different results.
+- Teams are listed in alphabetical order, since their rank would be a clue.
+- There are at most five teams. With six, a finished table almost never settles its results.
+- No team scores more than six goals in a match, but the solver isn't told that and never needs it.
+- A season is thrown away if its whole table doesn't settle the results, or if its smudged table
+  would need a guess. Of eight that remain, the one with the liveliest scores and a short key is
+  printed.
+- The page is as wide as A4, and as long as it needs to be.
