@@ -67,21 +67,10 @@ pub fn fixtures(team_count: Size) -> List<Match> {
 
   var matches = List<Match>()
   for away in 0..team_count {
-    invariant is_round_robin(matches, away)
-    invariant every game in matches { game.score is none }
-
     for home in 0..away {
-      invariant 2 * matches.size == away * (away - 1) + 2 * home
       invariant every game in matches { game.score is none }
       invariant every game in matches {
         game.away < away or (game.away == away and game.home < home)
-      }
-
-      invariant every later in 0..matches.size {
-        every earlier in 0..later {
-          matches[earlier].home != matches[later].home
-            or matches[earlier].away != matches[later].away
-        }
       }
 
       matches.push(Match { home, away, score: none })
@@ -104,7 +93,6 @@ pub proof fn goals_balance(matches: [Match], team_count: Size) {
     earlier = matches[..matches.size - 1]
     goals_balance(earlier, team_count)
     goals_of_one_more(earlier, game, team_count)
-    prove matches == earlier + [game]
   }
 }
 

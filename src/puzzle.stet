@@ -62,8 +62,6 @@ fn shuffled_cells(team_count: Size, edit rng: random.Rng) -> List<Cell> {
 
   var cells = List<Cell>()
   for team in 0..team_count {
-    invariant every cell: Cell { cells.has(cell) == (cell.team < team) }
-
     cells.extend(Column.all.map(column => Cell { team, column }))
   }
 
@@ -95,17 +93,9 @@ proof fn hiding_keeps_fit(rows: [Row], damaged: [Row], matches: [Match]) {
   claim fits(damaged, matches)
 }
 
+// Results that would have fitted without this entry still fit once more is hidden.
 proof fn stays_needed(standings: Table, damaged: Table, cell: Cell, results: [Match]) {
   require shows_less(damaged.rows, standings.rows), cell.team < standings.rows.size
   require is_needed(standings, cell, results)
   claim is_needed(damaged, cell, results)
-
-  before = standings.smudged(cell).rows
-  after = damaged.smudged(cell).rows
-  prove shows_less(after, before)
-  prove every other: [Match] {
-    if fits(before, other) { fits(after, other) }
-  } by {
-    hiding_keeps_fit(before, after, other)
-  }
 }

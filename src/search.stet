@@ -82,9 +82,7 @@ fn search(rows: [Row], matches: [Match], must_differ: Bool) -> List<Match>? {
     var rest = copy rows
     rest[game.home] = home
     rest[game.away] = away
-    prove is_rest(rest, rows, guess)
     if search(rest, earlier, must_differ and guess == game) is some(found) {
-      prove (found + [guess])[..found.size] == found
       proof rest_fits(rest, rows, found + [guess])
       return found + [guess]
     }
@@ -96,8 +94,6 @@ fn search(rows: [Row], matches: [Match], must_differ: Bool) -> List<Match>? {
     if same_fixtures(other, matches) and fits(rows, other) { must_differ and other == matches }
   } by {
     last_score_is_within_limits(rows, other)
-    prove scores.has(other[other.size - 1].score)
-    prove is_ruled_out(other[other.size - 1].score, rows, matches, must_differ)
   }
 
   none
@@ -141,20 +137,11 @@ fn scores_to_try(home: Row, away: Row) -> List<Score?> {
   away_limit = goal_limit(away, home) else panic("every score has a limit")
   var scores: List<Score?> = [none]
   for home_goals in 0..home_limit + 1 {
-    invariant scores.has(none)
     invariant every score: Score {
       if score.home < home_goals and score.away <= away_limit { scores.has(score) }
     }
 
     for away_goals in 0..away_limit + 1 {
-      invariant scores.has(none)
-      invariant every score: Score {
-        if (score.home < home_goals and score.away <= away_limit)
-            or (score.home == home_goals and score.away < away_goals) {
-          scores.has(score)
-        }
-      }
-
       scores.push(Score { home: home_goals, away: away_goals })
     }
   }

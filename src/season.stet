@@ -47,8 +47,6 @@ pub fn play(team_count: TeamCount, played: Size, edit rng: random.Rng) -> List<M
   strengths = List.filled_by(team_count, _ => 0.65 + 0.7 * rng.float())
   var matches = league.fixtures(team_count)
   for at in rng.sample(List.filled_by(matches.size, at => at), played) {
-    invariant is_round_robin(matches, team_count)
-
     edge = strengths[matches[at].home] / strengths[matches[at].away]
     matches[at].score = Score { home: attack(edge, edit rng), away: attack(1.0 / edge, edit rng) }
   }

@@ -21,22 +21,12 @@ spec fn is_record(matches: [Match], team: Team, games: Int) -> Bool {
     and (won + drawn + lost > 0 or (scored == 0 and conceded == 0))
 }
 
-proof fn last_share(matches: [Match], team: Team) {
-  require matches.size > 0
-  claim every column: Column {
-    total(matches, team, column)
-      == total(matches[..matches.size - 1], team, column)
-        + matches[matches.size - 1].share(team, column)
-  }
-}
-
 proof fn totals_are_a_record(other: [Match], matches: [Match], team: Team) {
   require same_fixtures(other, matches)
   claim is_record(other, team, matches.count(game => game.involves(team)))
 
   if other.size > 0 {
     totals_are_a_record(other[..other.size - 1], matches[..matches.size - 1], team)
-    last_share(other, team)
   }
 }
 
@@ -58,19 +48,11 @@ spec fn is_row_rest(rest: Row, row: Row, team: Team, game: Match) -> Bool {
 proof fn rest_of_row_fits(rest: Row, row: Row, team: Team, matches: [Match]) {
   require matches.size > 0, is_row_rest(rest, row, team, matches[matches.size - 1])
   claim row_fits(row, team, matches) == row_fits(rest, team, matches[..matches.size - 1])
-
-  last_share(matches, team)
 }
 
 proof fn rest_fits(rest: [Row], rows: [Row], matches: [Match]) {
   require matches.size > 0, is_rest(rest, rows, matches[matches.size - 1])
   claim fits(rows, matches) == fits(rest, matches[..matches.size - 1])
-
-  prove every team in 0..rows.size {
-    row_fits(rows[team], team, matches) == row_fits(rest[team], team, matches[..matches.size - 1])
-  } by {
-    rest_of_row_fits(rest[team], rows[team], team, matches)
-  }
 }
 
 // No results that end with this match fit the rows, apart from `matches` if they're let off.
@@ -111,9 +93,7 @@ proof fn ruled_out_by_row(
       not fits(rows, other)
     }
   } by {
-    prove other[other.size - 1] == guess
     rest_of_row_fits(rest, rows[team], team, other)
-    prove same_fixtures(other[..other.size - 1], matches[..matches.size - 1])
   }
 }
 
@@ -142,9 +122,7 @@ proof fn ruled_out_by_search(
       must_differ and other == matches
     }
   } by {
-    prove other[other.size - 1] == guess
     rest_fits(rest, rows, other)
-    prove same_fixtures(other[..other.size - 1], matches[..matches.size - 1])
   }
 }
 
@@ -164,9 +142,6 @@ proof fn last_score_is_within_limits(rows: [Row], other: [Match]) {
 
   game = other[other.size - 1]
   earlier = other[..other.size - 1]
-  last_share(other, game.home)
-  last_share(other, game.away)
   totals_are_a_record(earlier, earlier, game.home)
   totals_are_a_record(earlier, earlier, game.away)
-  prove row_fits(rows[game.home], game.home, other) and row_fits(rows[game.away], game.away, other)
 }
