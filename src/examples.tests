@@ -1,6 +1,5 @@
 // Small leagues that several modules' tests share.
-import arrays
-import ./league { Column, Match, Score }
+import ./league { Match, Score }
 import ./standings { Row, Table }
 
 // Builds a league from its scores, in the order of the fixtures: 0 v 1, 0 v 2, 1 v 2, 0 v 3 and so
@@ -25,7 +24,7 @@ pub fn table_of(lines: [Str]) -> Table {
   Table {
     rows: lines.map(line => {
       entries = line.words().map(word => word.to_int())
-      Row { entries: arrays.map(Column.all, column => entries[Int(column)]) }
+      Row.of(column => entries[Int(column)])
     }),
   }
 }

@@ -1,11 +1,24 @@
 // The league table, in which any entry may be smudged.
-import arrays
 import ./league { Column, Match, Team, total }
 
 // One team's entries, in the order of Column. A smudged entry is none.
 pub data Row { entries: [Int?; 7] }
 
 pub fn Row.get(self, column: Column) -> Int? { @entries[Int(column)] }
+
+pub fn Row.of(entry: fn(Column) -> Int?) -> Row {
+  Row {
+    entries: [
+      entry(:played),
+      entry(:won),
+      entry(:drawn),
+      entry(:lost),
+      entry(:scored),
+      entry(:conceded),
+      entry(:points),
+    ],
+  }
+}
 
 pub data Table { rows: List<Row> }
 
@@ -38,9 +51,7 @@ pub fn Table.of(matches: [Match], team_count: Size) -> Table {
 fn row_of(matches: [Match], team: Team) -> Row {
   claim every column: Column { result.get(column) == total(matches, team, column) }
 
-  Row {
-    entries: arrays.map(Column.all, column => some(matches.sum(game => game.share(team, column)))),
-  }
+  Row.of(column => matches.sum(game => game.share(team, column)))
 }
 
 // What's left of a team's row for its other matches to add up to.
@@ -49,12 +60,7 @@ pub fn Row.without(self, game: Match, team: Team) -> Row {
     result.get(column) == @get(column).map(entry => entry - game.share(team, column))
   }
 
-  Row {
-    entries: arrays.map(
-      Column.all,
-      column => @get(column).map(entry => entry - game.share(team, column)),
-    ),
-  }
+  Row.of(column => @get(column).map(entry => entry - game.share(team, column)))
 }
 
 pub fn Table.smudged(self, cell: Cell) -> Table {
