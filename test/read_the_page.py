@@ -1,8 +1,9 @@
 #!/usr/bin/env python3
 """Reads pages from the built program, $PROGRAM, as a subscriber would, and checks them.
 
-It shares nothing with the program: it solves each table by its own search, and checks every
-sentence of the key against that solution. An argument sets how many seeds to try.
+It shares nothing with the program: it reads each page by where things stand, solves the table by
+its own search, and checks every sentence of the key against that solution. An argument sets how
+many seeds to try.
 """
 import functools
 import itertools
@@ -10,16 +11,16 @@ import os
 import re
 import subprocess
 import sys
-import xml.etree.ElementTree as xml
+
+from layout import BOX, SMUDGE, lines_of, read_cells, read_marks, read_steps, split_at, words_of
 
 P, W, D, L, F, A, PTS = range(7)
+HEADINGS = ["P", "W", "D", "L", "F", "A", "Pts"]
 
 
 def read_page(*arguments):
-    """Returns the page's words in order, with None for each smudge."""
     page = subprocess.run([os.environ["PROGRAM"], *arguments], check=True, capture_output=True)
-    shapes = [s for s in xml.fromstring(page.stdout) if s.tag.endswith(("}text", "}g"))]
-    return [None if shape.get("class") == "smudge" else shape.text for shape in shapes]
+    return lines_of(read_marks(page.stdout.decode()))
 
 
 def earned(score):
@@ -145,19 +146,24 @@ def check_reasoning(text, names, results):
         text = check_phrase(text[start.end():], team, names, results)
 
 
-def check_key(words, names, results):
+def read_grid(lines, clubs):
+    """Returns what stands where one team's row meets another's column."""
+    columns = [f"v {club.split()[0]}" for club in clubs]
+    grid = {(clubs.index(club), columns.index(heading)): words
+            for club, row in read_cells(lines).items() for heading, words in row.items()}
+    assert sorted(grid) == list(itertools.combinations(range(len(clubs)), 2))
+    return grid
+
+
+def check_key(lines, seed, clubs, results):
+    names = [club.split()[0] for club in clubs]
     pairs = list(itertools.combinations(range(len(names)), 2))
-    start = words.index("How to get there")
-    grid = [w for w in words[words.index("The Key"):start] if re.match(r"\d+ – |not played", w)]
-    assert grid == ["%d – %d" % results[p] if results[p] else "not played" for p in pairs]
+    (masthead, *grid), (_heading, *columns) = split_at(lines, "How to get there")
+    assert words_of(masthead) == ["The Key", f"No. {seed}"]
+    for pair, words in read_grid(grid, clubs).items():
+        assert words == ["%d – %d" % results[pair] if results[pair] else "not played"]
 
-    steps = []
-    for word in words[start + 2:]:
-        if word == f"{len(steps) + 1}.":
-            steps.append([])
-        else:
-            steps[-1].append(word)
-
+    steps = read_steps(columns)
     announced = []
     for number, (_topic, *lines) in enumerate(steps, 1):
         cited = re.findall(r"\d+", " ".join(re.findall(r"\[.*?\]", " ".join(lines))))
@@ -170,13 +176,41 @@ def check_key(words, names, results):
         else f"→ {names[h]} v {names[a]} not played" for h, a in pairs)
 
 
-def check_page(team_count, *arguments):
-    print("--teams", team_count, *arguments, flush=True)
-    words = read_page("--teams", str(team_count), *arguments)
-    start = words.index("Pts") + 1
-    rows = [words[start + 8 * team:start + 8 * team + 8] for team in range(team_count)]
-    names = [row[0].split()[0] for row in rows]
-    table = [[word and int(word) for word in row[1:]] for row in rows]
+# The solver above takes these for granted, and anything more could be a hint.
+INSTRUCTIONS = (
+    "Ink has been spilled on the league table, and the fixture book is lost. The season may not be"
+    " over: no two teams meet more than once, and some may not have met yet. A win earns 3 points"
+    " and a draw earns 1. Which matches have been played, and what was the score of each? There is"
+    " only one answer. The table The teams are in alphabetical order."
+    " P played · W won · D drawn · L lost · F goals scored · A goals conceded · Pts points"
+    " The results Put the goals of the team on the left first. Cross out any match that hasn’t been"
+    " played.")
+
+
+def read_puzzle(lines, seed):
+    """Returns the clubs and their table, and checks that the puzzle shows nothing else."""
+    (masthead, *introduction), (table_heading, *rest) = split_at(lines, "The table")
+    (*table, legend), (grid_heading, *grid) = split_at(rest, "The results")
+    assert words_of(masthead) == ["Recover the Match Scores", f"No. {seed}"]
+    prose = [mark.text for line in (*introduction, table_heading, legend, grid_heading) for mark in line]
+    assert " ".join(prose).split() == INSTRUCTIONS.split()
+
+    rows = read_cells(table)
+    clubs = list(rows)
+    assert clubs == sorted(clubs) and all(re.fullmatch("[A-Za-z ]+", club) for club in clubs)
+    assert all(list(row) == HEADINGS for row in rows.values())
+    assert all(words == [BOX, "–", BOX] for words in read_grid(grid, clubs).values())
+    return clubs, [[None if word == SMUDGE else int(word) for [word] in row.values()]
+                   for row in rows.values()]
+
+
+def check_page(team_count, seed, *more):
+    arguments = ["--teams", str(team_count), "--seed", str(seed), *more]
+    print(*arguments, flush=True)
+    (*puzzle, fold), key = split_at(read_page(*arguments), "The Key")
+    assert words_of(fold) == ["Fold here to hide the key"]
+    clubs, table = read_puzzle(puzzle, seed)
+    assert len(clubs) == team_count
 
     assert is_limited(table)
     [results] = first_two(table)
@@ -185,15 +219,14 @@ def check_page(team_count, *arguments):
         smudged[team][column] = None
         assert smudged == table or not is_limited(smudged) or len(first_two(smudged)) == 2
 
-    blank_grid = words[words.index("The results"):words.index("The Key")]
-    assert blank_grid.count("–") == len(results) // 2 and not re.search(r"\d", "".join(blank_grid))
-    check_key(words, names, results)
+    check_key(key, seed, clubs, results)
 
 
 for seed in range(int(sys.argv[1]) if len(sys.argv) > 1 else 20):
-    check_page(3, "--seed", str(seed))
-    check_page(4, "--seed", str(seed))
+    check_page(3, seed)
+    check_page(4, seed)
     if seed % 10 == 0:
-        check_page(5, "--seed", str(seed))
-check_page(5, "--seed", "1", "--played", "10")
-check_page(5, "--seed", "1", "--played", "0")
+        check_page(5, seed)
+check_page(5, 1, "--played", "10")
+check_page(5, 1, "--played", "0")
+check_page(4, -2**63)  # This is the longest number that the masthead has to hold.
