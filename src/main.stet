@@ -25,6 +25,19 @@ Options is cli.Cli {
 const new_seeds = 1_000_000
 
 fn main() -> u8 {
+  // The puzzle is the one that was asked for, whichever of its parts are shown.
+  claim before Issue.new(request) {
+    any cli.read<Options>(_, _, _, _, _) returned asked {
+      request.team_count == asked.teams
+        and request.played == asked.played
+        and (asked.seed is none or asked.seed == request.seed)
+    }
+  }
+
+  claim before page.draw(shown, _) {
+    any Issue.new(_) returned made { identical(shown, made) }
+  }
+
   options = cli.read<Options>("match-scores") catch e { return cli.report(e) }
   most = season.match_count(options.teams)
   if options.played is some(played) and played > most {

@@ -28,6 +28,23 @@ test "the puzzle and its key can be printed apart" with scenarios {
   })
 }
 
+// The words on a page, in the order that they were drawn.
+fn words_on(page_text: Str) -> List<Text> {
+  page_text.lines().filter_map(line => line.strip_suffix("</text>")?.cut('>').1.map(s => copy s))
+}
+
+test "the puzzle and the key that are printed apart are the two halves of the whole page"
+    with scenarios {
+  arguments = each("--seed 5", "--teams 3 --seed -77", "--teams 5 --played 2 --seed 123456")
+  with_tool(() => {
+    [whole, puzzle, key] = ["both", "puzzle", "key"].map(show => {
+      words_on(run_command("{arguments} --show {show}").stdout)
+    }) else panic("there are three pages")
+
+    expect whole == puzzle + ["Fold here to hide the key"] + key
+  })
+}
+
 test "a league that can't be played is refused" with scenarios {
   with_tool(() => {
     for (arguments, message) in [

@@ -204,11 +204,18 @@ def read_puzzle(lines, seed):
                    for row in rows.values()]
 
 
-def check_page(team_count, seed, *more):
-    arguments = ["--teams", str(team_count), "--seed", str(seed), *more]
-    print(*arguments, flush=True)
+def read_halves(arguments, is_apart):
+    """Returns the puzzle and the key, from a page each or from either side of one page's fold."""
+    print(*arguments, "(apart)" if is_apart else "", flush=True)
+    if is_apart:
+        return [read_page(*arguments, "--show", half) for half in ("puzzle", "key")]
     (*puzzle, fold), key = split_at(read_page(*arguments), "The Key")
     assert words_of(fold) == ["Fold here to hide the key"]
+    return puzzle, key
+
+
+def check_page(team_count, seed, *more, is_apart=False):
+    puzzle, key = read_halves(["--teams", str(team_count), "--seed", str(seed), *more], is_apart)
     clubs, table = read_puzzle(puzzle, seed)
     assert len(clubs) == team_count
 
@@ -227,6 +234,10 @@ for seed in range(int(sys.argv[1]) if len(sys.argv) > 1 else 20):
     check_page(4, seed)
     if seed % 10 == 0:
         check_page(5, seed)
+    if seed % 4 == 3:
+        check_page(3, 1000 + seed, is_apart=True)
+        check_page(4, 1000 + seed, is_apart=True)
+check_page(5, 2, "--played", "4", is_apart=True)
 check_page(5, 1, "--played", "10")
 check_page(5, 1, "--played", "0")
 check_page(4, -2**63)  # This is the longest number that the masthead has to hold.
