@@ -1,7 +1,7 @@
 // Makes the puzzle for one issue of the newsletter. The same request always gives the same issue.
 import random
 import ./key/chain { Step }
-import ./league { Match }
+import ./league { Match, played_count }
 import ./puzzle { Puzzle }
 import ./season { Club, TeamCount }
 
@@ -9,13 +9,23 @@ import ./season { Club, TeamCount }
 pub data Request { seed: Int, team_count: TeamCount, played: Size? }
   where played is none or played is some(n) and n <= season.match_count(team_count)
 
-pub data Issue { request: Request, clubs: List<Club>, puzzle: Puzzle, key: List<Step> }
+pub type Issue {
+  pub readonly request: Request,
+  pub readonly clubs: List<Club>,
+  pub readonly puzzle: Puzzle,
+  pub readonly key: List<Step>,
+}
+  claim @clubs.size == @request.team_count and @puzzle.standings.rows.size == @request.team_count
+  claim match @request.played {
+    some(played) => played_count(@puzzle.results) == played
+    none => 3 * played_count(@puzzle.results) >= 2 * @puzzle.results.size
+  }
 
 // The liveliest of this many puzzles is the one that's printed.
 const shortlist_size = 8
 
 pub fn Issue.new(request: Request) -> Issue {
-  claim result.puzzle.standings.rows.size == request.team_count
+  claim result.request == request
 
   var rng = random.new(request.seed)
   clubs = season.invent_clubs(request.team_count, edit rng)
@@ -36,6 +46,7 @@ data Candidate { puzzle: Puzzle, key: List<Step> }
 // Plays seasons until one makes a puzzle that can be solved without guessing.
 fn invent(team_count: TeamCount, played: Size, edit rng: random.Rng) -> Candidate {
   claim result.puzzle.standings.rows.size == team_count
+  claim played_count(result.puzzle.results) == played
 
   loop {
     puzzle =

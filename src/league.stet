@@ -49,6 +49,8 @@ pub spec fn total(matches: [Match], team: Team, column: Column) -> Int {
   matches.sum(game => game.share(team, column))
 }
 
+pub spec fn played_count(matches: [Match]) -> Int { matches.count(game => game.score is not none) }
+
 // Every match is between teams of the league, and every pair of them is listed exactly once.
 pub spec fn is_round_robin(matches: [Match], team_count: Int) -> Bool {
   (every game in matches { game.away < team_count })

@@ -1,6 +1,6 @@
 // Invents teams and plays their tournament.
 import random
-import ./league { Goals, Match, Score, is_round_robin }
+import ./league { Goals, Match, Score, is_round_robin, played_count }
 
 // With more teams, a finished table almost never settles its results.
 pub type TeamCount = Int where 3 <= it <= 5, "must be from 3 to 5"
@@ -22,6 +22,8 @@ pub data Club { village: Text, ending: Text }
 
 // The clubs are in alphabetical order, since a table in order of points would give hints.
 pub fn invent_clubs(team_count: TeamCount, edit rng: random.Rng) -> List<Club> {
+  claim result.size == team_count
+
   var clubs = List<Club>()
   for team, ending in rng.sample(endings, team_count) {
     village = rng.choice(villages[team]) else panic("each letter has villages")
@@ -35,6 +37,8 @@ pub fn match_count(team_count: TeamCount) -> Size { team_count * (team_count - 1
 
 // Picks how far the season has got, which is at least two thirds of the way.
 pub fn pick_played(team_count: TeamCount, edit rng: random.Rng) -> Size {
+  claim result <= match_count(team_count) and 3 * result >= 2 * match_count(team_count)
+
   all = match_count(team_count)
   all - rng.between(0, all / 3)
 }
@@ -42,11 +46,15 @@ pub fn pick_played(team_count: TeamCount, edit rng: random.Rng) -> Size {
 // Plays so many of the fixtures, picked at random, and leaves the rest without a score.
 pub fn play(team_count: TeamCount, played: Size, edit rng: random.Rng) -> List<Match> {
   require played <= match_count(team_count)
-  claim is_round_robin(result, team_count)
+  claim is_round_robin(result, team_count) and played_count(result) == played
 
   strengths = List.filled_by(team_count, _ => 0.65 + 0.7 * rng.float())
   var matches = league.fixtures(team_count)
-  for at in rng.sample(List.filled_by(matches.size, at => at), played) {
+  picked = rng.sample(List.filled_by(matches.size, at => at), played)
+  for done, at in picked {
+    invariant played_count(matches) == done
+    invariant every later in done..picked.size { matches[picked[later]].score is none }
+
     edge = strengths[matches[at].home] / strengths[matches[at].away]
     matches[at].score = Score { home: attack(edge, edit rng), away: attack(1.0 / edge, edit rng) }
   }

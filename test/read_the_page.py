@@ -214,13 +214,20 @@ def read_halves(arguments, is_apart):
     return puzzle, key
 
 
-def check_page(team_count, seed, *more, is_apart=False):
-    puzzle, key = read_halves(["--teams", str(team_count), "--seed", str(seed), *more], is_apart)
+def check_page(team_count, seed, played=None, is_apart=False):
+    arguments = ["--teams", str(team_count), "--seed", str(seed)]
+    if played is not None:
+        arguments += ["--played", str(played)]
+    puzzle, key = read_halves(arguments, is_apart)
     clubs, table = read_puzzle(puzzle, seed)
     assert len(clubs) == team_count
 
     assert is_limited(table)
     [results] = first_two(table)
+    scores = [score for (home, away), score in results.items() if home < away]
+    count = len(scores) - scores.count(None)
+    assert 3 * count >= 2 * len(scores) if played is None else count == played
+
     for team, column in itertools.product(range(team_count), range(7)):
         smudged = [list(row) for row in table]
         smudged[team][column] = None
@@ -237,7 +244,10 @@ for seed in range(int(sys.argv[1]) if len(sys.argv) > 1 else 20):
     if seed % 4 == 3:
         check_page(3, 1000 + seed, is_apart=True)
         check_page(4, 1000 + seed, is_apart=True)
-check_page(5, 2, "--played", "4", is_apart=True)
-check_page(5, 1, "--played", "10")
-check_page(5, 1, "--played", "0")
+for team_count in (3, 4):
+    for played in range(team_count * (team_count - 1) // 2 + 1):
+        check_page(team_count, 2000 + played, played)
+check_page(5, 2, played=4, is_apart=True)
+check_page(5, 1, played=10)
+check_page(5, 1, played=0)
 check_page(4, -2**63)  # This is the longest number that the masthead has to hold.
