@@ -13,22 +13,15 @@ import subprocess
 import sys
 
 from layout import BOX, SMUDGE, lines_of, read_cells, read_marks, read_steps, split_at, words_of
+from scoring import A, F, earned
+from sentences import read_step
 
-P, W, D, L, F, A, PTS = range(7)
 HEADINGS = ["P", "W", "D", "L", "F", "A", "Pts"]
 
 
 def read_page(*arguments):
     page = subprocess.run([os.environ["PROGRAM"], *arguments], check=True, capture_output=True)
     return lines_of(read_marks(page.stdout.decode()))
-
-
-def earned(score):
-    if score is None:
-        return (0,) * 7
-    ours, theirs = score
-    won, drawn = ours > theirs, ours == theirs
-    return (1, won, drawn, ours < theirs, ours, theirs, 3 * won + drawn)
 
 
 def goal_limit(table, team, opponent):
@@ -78,72 +71,10 @@ def first_two(table):
     return list(itertools.islice(solutions(table, pairs), 2))
 
 
-def is_amount(words, n):
-    """Whether n is "no", "at most 2", "1 or 2", "+3 or better" and so on."""
-    numbers = [int(k) for k in re.findall(r"-?\d+", words.replace("−", "-"))] or [0]
-    if "least" in words or "better" in words:
-        return n >= numbers[0]
-    if "most" in words or "worse" in words:
-        return n <= numbers[0]
-    return numbers[0] <= n <= numbers[-1]
-
-
-AMOUNT = r"(no|(?:at least |at most )?[+−]?\d+(?: (?:or|to) [+−]?\d+| or better| or worse)?)"
-ROW_PHRASES = [
-    (rf"{verb} {AMOUNT} {noun}s?", lambda row, column=column: row[column])
-    for column, (verb, noun) in enumerate(
-        [("played", "game"), ("won", "game"), ("drew", "game"), ("lost", "game"),
-         ("scored", "goal"), ("conceded", "goal"), ("took", "point")])
-] + [(rf"had a goal difference of {AMOUNT}", lambda row: row[F] - row[A])]
-
-# @ stands for a list of opponents. Each test gets what the match earned, and the phrase's numbers.
-MATCH_PHRASES = [
-    (r"beat @ (\d+)–(\d+)", lambda m, f, a: m[W] and (m[F], m[A]) == (int(f), int(a))),
-    (r"drew (\d+)–(\d+) with @", lambda m, f, a: m[D] and (m[F], m[A]) == (int(f), int(a))),
-    (r"lost (\d+)–(\d+) to @", lambda m, f, a: m[L] and (m[F], m[A]) == (int(f), int(a))),
-    (rf"beat @ by {AMOUNT} goals?", lambda m, n: m[W] and is_amount(n, m[F] - m[A])),
-    (rf"lost to @ by {AMOUNT} goals?", lambda m, n: m[L] and is_amount(n, m[A] - m[F])),
-    (r"didn’t beat @ by more than (\d+)", lambda m, n: m[F] - m[A] <= int(n)),
-    (r"didn’t lose to @ by more than (\d+)", lambda m, n: m[A] - m[F] <= int(n)),
-    (r"neither beat nor lost to @", lambda m: m[F] == m[A]),
-    (rf"scored {AMOUNT} against @", lambda m, n: is_amount(n, m[F])),
-    (rf"conceded {AMOUNT} to @", lambda m, n: is_amount(n, m[A])),
-    (r"didn’t score against @", lambda m: m[F] == 0),
-    (r"conceded nothing to @", lambda m: m[A] == 0),
-    (r"played @", lambda m: m[P]), (r"didn’t play @", lambda m: not m[P]),
-    (r"beat @", lambda m: m[W]), (r"didn’t beat @", lambda m: not m[W]),
-    (r"drew with @", lambda m: m[D]), (r"didn’t draw with @", lambda m: not m[D]),
-    (r"lost to @", lambda m: m[L]), (r"didn’t lose to @", lambda m: not m[L]),
-]
-
-
-def check_phrase(text, team, names, results):
-    """Checks the phrase that the text starts with, and returns what follows it."""
-    row = [sum(c) for c in zip(*(earned(s) for (t, _), s in results.items() if t == team))]
-    for pattern, value in ROW_PHRASES:
-        if found := re.match(pattern + "(?: in all)?", text):
-            assert is_amount(found[1], value(row)), text
-            return text[found.end():]
-
-    name = f"(?:{'|'.join(names)})"
-    # A name with a verb after it starts the next clause.
-    opponents = rf"(?:each of )?{name}(?:(?:, | and | or ){name}(?! (?:beat|drew|lost)))*"
-    for pattern, holds in MATCH_PHRASES:
-        if found := re.match(pattern.replace("@", opponents), text):
-            for opponent in re.findall(name, found[0]):
-                assert holds(earned(results[team, names.index(opponent)]), *found.groups()), text
-            return text[found.end():]
-    raise AssertionError(f"can't read: {text}")
-
-
-def check_reasoning(text, names, results):
-    text = re.sub(r" \[[\d, ]+\]", "", text)
-    text = re.sub(r"^The(re are as many| \w+( differences)? add up to) [^.]*\. ", "", text)
-    team = None
-    while text != ".":
-        start = re.match(rf"(?:\. So |\. That means |[,;] | and )?(?:they |({'|'.join(names)}) )?", text)
-        team = names.index(start[1]) if start[1] else team
-        text = check_phrase(text[start.end():], team, names, results)
+def is_true(fact, results):
+    return fact.low <= sum(
+        earned(score)[fact.column] for (team, opponent), score in results.items()
+        if team == fact.team and fact.opponent in (None, opponent)) <= fact.high
 
 
 def read_grid(lines, clubs):
@@ -163,17 +94,14 @@ def check_key(lines, seed, clubs, results):
     for pair, words in read_grid(grid, clubs).items():
         assert words == ["%d – %d" % results[pair] if results[pair] else "not played"]
 
-    steps = read_steps(columns)
-    announced = []
-    for number, (_topic, *lines) in enumerate(steps, 1):
-        cited = re.findall(r"\d+", " ".join(re.findall(r"\[.*?\]", " ".join(lines))))
-        assert all(1 <= int(earlier) < number for earlier in cited), lines
-        check_reasoning(" ".join(line for line in lines if line[0] != "→"), names, results)
-        announced += [line.split(" [")[0] for line in lines if line[0] == "→"]
+    steps = [read_step(lines, names) for lines in read_steps(columns)]
+    for number, step in enumerate(steps, 1):
+        for phrase in step.premises + step.conclusions + step.outcomes + step.results:
+            assert all(is_true(fact, results) for fact in phrase.facts), (number, phrase.text)
+            assert all(1 <= earlier < number for earlier in phrase.cited), (number, phrase.text)
 
-    assert sorted(announced) == sorted(
-        "→ %s %d–%d %s" % (names[h], *results[h, a], names[a]) if results[h, a]
-        else f"→ {names[h]} v {names[a]} not played" for h, a in pairs)
+    announced = [result.facts[0] for step in steps for result in step.results]
+    assert sorted((fact.team, fact.opponent) for fact in announced) == pairs
 
 
 # The solver above takes these for granted, and anything more could be a hint.
