@@ -2,8 +2,8 @@
 """Reads pages from the built program, $PROGRAM, as a subscriber would, and checks them.
 
 It shares nothing with the program: it reads each page by where things stand, solves the table by
-its own search, and checks every sentence of the key against that solution. An argument sets how
-many seeds to try.
+its own search, and checks that every sentence of the key is true and follows from what it cites. An
+argument sets how many seeds to try.
 """
 import functools
 import itertools
@@ -13,6 +13,7 @@ import subprocess
 import sys
 
 from layout import BOX, SMUDGE, lines_of, read_cells, read_marks, read_steps, split_at, words_of
+from logic import check_steps, check_the_checker
 from scoring import A, F, earned
 from sentences import read_step
 
@@ -86,7 +87,7 @@ def read_grid(lines, clubs):
     return grid
 
 
-def check_key(lines, seed, clubs, results):
+def check_key(lines, seed, clubs, table, results):
     names = [club.split()[0] for club in clubs]
     pairs = list(itertools.combinations(range(len(names)), 2))
     (masthead, *grid), (_heading, *columns) = split_at(lines, "How to get there")
@@ -102,6 +103,7 @@ def check_key(lines, seed, clubs, results):
 
     announced = [result.facts[0] for step in steps for result in step.results]
     assert sorted((fact.team, fact.opponent) for fact in announced) == pairs
+    check_steps(steps, table, names)
 
 
 # The solver above takes these for granted, and anything more could be a hint.
@@ -161,9 +163,10 @@ def check_page(team_count, seed, played=None, is_apart=False):
         smudged[team][column] = None
         assert smudged == table or not is_limited(smudged) or len(first_two(smudged)) == 2
 
-    check_key(key, seed, clubs, results)
+    check_key(key, seed, clubs, table, results)
 
 
+check_the_checker()
 for seed in range(int(sys.argv[1]) if len(sys.argv) > 1 else 20):
     check_page(3, seed)
     check_page(4, seed)
