@@ -10,6 +10,12 @@ pub fn between(low: Int, high: Int) -> Range { Range { low, high } }
 
 pub fn Range.has(self, n: Int) -> Bool { (@low else n) <= n <= (@high else n) }
 
+// The same as `has`, for a total in a proof, which can be of any size.
+pub spec fn Range.allows(self, n: Int) -> Bool {
+  (if @low is some(low) { low <= n } else { true })
+    and (if @high is some(high) { n <= high } else { true })
+}
+
 pub fn Range.is_empty(self) -> Bool { @low is some(low) and @high is some(high) and low > high }
 
 // The number, if only one is left.

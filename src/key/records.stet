@@ -30,8 +30,42 @@ pub fn Record.get(self, stat: Stat) -> Range { @ranges[Int(stat)] }
 
 pub fn Record.set(edit self, stat: Stat, range: Range) { @ranges[Int(stat)] = range }
 
+// How some of a team's games really went.
+pub spec data Tally { won: Int, drawn: Int, lost: Int, scored: Int, conceded: Int }
+
+pub spec fn Tally.get(self, stat: Stat) -> Int {
+  match stat {
+    :played => @won + @drawn + @lost
+    :won => @won
+    :drawn => @drawn
+    :lost => @lost
+    :scored => @scored
+    :conceded => @conceded
+    :difference => @scored - @conceded
+    :points => points_for_win * @won + @drawn
+  }
+}
+
+// What the tallies of all real games have in common.
+pub spec fn Tally.is_possible(self) -> Bool {
+  0 <= @won <= @scored
+    and 0 <= @lost <= @conceded
+    and @drawn >= 0
+    and (@lost > 0 or @scored - @conceded >= @won)
+    and (@won > 0 or @conceded - @scored >= @lost)
+    and (@won + @drawn + @lost > 0 or (@scored == 0 and @conceded == 0))
+}
+
+pub spec fn Record.allows(self, tally: Tally) -> Bool {
+  tally.is_possible() and every stat: Stat { @get(stat).allows(tally.get(stat)) }
+}
+
 // All that can be said of a team that has played at most so many games.
 pub fn Record.blank(games: Size) -> Record {
+  claim every tally: Tally {
+    if tally.is_possible() and tally.get(:played) <= games { result.allows(tally) }
+  }
+
   var record = Record { ranges: [at_least(0); 8] }
   for stat in [Stat.played, Stat.won, Stat.drawn, Stat.lost] { record.set(stat, between(0, games)) }
   record.set(:difference, Range {})
@@ -42,13 +76,24 @@ pub fn Record.blank(games: Size) -> Record {
 // Tries every mix of wins, draws and losses, and narrows each range to what those that fit allow.
 // Returns none if none fits.
 pub fn Record.tightened(self) -> Record? {
+  // It never rules out what really happened.
+  claim every tally: Tally {
+    if @allows(tally) { result is some(tight) and tight.allows(tally) }
+  }
+
   games = @get(:played).high else panic("a record starts with a limit on its games")
   var allowed: Record? = none
-  for won in 0..=games {
+  for won in 0..games + 1 {
+    invariant @keeps_mixes_before(won, 0, 0, allowed)
+
     if not @get(:won).has(won) { continue }
-    for drawn in 0..=games - won {
+    for drawn in 0..games - won + 1 {
+      invariant @keeps_mixes_before(won, drawn, 0, allowed)
+
       if not @get(:drawn).has(drawn) { continue }
-      for lost in 0..=games - won - drawn {
+      for lost in 0..games - won - drawn + 1 {
+        invariant @keeps_mixes_before(won, drawn, lost, allowed)
+
         mix = @with_mix(won, drawn, lost) else continue
         allowed = if allowed is some(others) { others.span(mix) } else { mix }
       }
@@ -58,7 +103,24 @@ pub fn Record.tightened(self) -> Record? {
   allowed
 }
 
+spec fn Record.keeps_mixes_before(self, won: Int, drawn: Int, lost: Int, kept: Record?) -> Bool {
+  every tally: Tally {
+    if @allows(tally)
+        and (tally.won < won
+          or (tally.won == won
+            and (tally.drawn < drawn or (tally.drawn == drawn and tally.lost < lost)))) {
+      kept is some(record) and record.allows(tally)
+    }
+  }
+}
+
 fn Record.with_mix(self, won: Int, drawn: Int, lost: Int) -> Record? {
+  claim every tally: Tally {
+    if @allows(tally) and tally.won == won and tally.drawn == drawn and tally.lost == lost {
+      result is some(mix) and mix.allows(tally)
+    }
+  }
+
   played = won + drawn + lost
   var record = self
   for (stat, count) in [
@@ -87,6 +149,10 @@ fn Record.with_mix(self, won: Int, drawn: Int, lost: Int) -> Record? {
 }
 
 fn Record.span(self, other: Record) -> Record {
+  claim every tally: Tally {
+    if @allows(tally) or other.allows(tally) { result.allows(tally) }
+  }
+
   var record = self
   for stat in Stat.all { record.set(stat, @get(stat).span(other.get(stat))) }
   record
