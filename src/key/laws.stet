@@ -1,0 +1,166 @@
+// What the key's statements mean, and the laws that hold of every league. This is only for proofs.
+import ../league { Column, Match, Team, is_round_robin, total }
+import ./records { Stat, Tally, stat_of }
+
+// What `team`'s match with `other` adds to a stat. If `other` is the team itself, it's what all of
+// its matches add up to.
+pub spec fn amount(matches: [Match], team: Int, other: Int, stat: Stat) -> Int {
+  matches.sum(game => part(game, team, other, stat))
+}
+
+spec fn part(game: Match, team: Int, other: Int, stat: Stat) -> Int {
+  if other != game.home and other != game.away { return 0 }
+  if team == game.home { return share_of(game, game.home, stat) }
+  if team == game.away { share_of(game, game.away, stat) } else { 0 }
+}
+
+spec fn share_of(game: Match, team: Team, stat: Stat) -> Int {
+  match stat {
+    :played => game.share(team, :played)
+    :won => game.share(team, :won)
+    :drawn => game.share(team, :drawn)
+    :lost => game.share(team, :lost)
+    :scored => game.share(team, :scored)
+    :conceded => game.share(team, :conceded)
+    :difference => game.share(team, :scored) - game.share(team, :conceded)
+    :points => game.share(team, :points)
+  }
+}
+
+// The key means by an entry just what the table does.
+pub proof fn amount_is_total(matches: [Match], team: Team, column: Column) {
+  claim amount(matches, team, team, stat_of(column)) == total(matches, team, column)
+}
+
+pub spec fn tally_of(matches: [Match], team: Int, other: Int) -> Tally {
+  Tally {
+    won: amount(matches, team, other, :won),
+    drawn: amount(matches, team, other, :drawn),
+    lost: amount(matches, team, other, :lost),
+    scored: amount(matches, team, other, :scored),
+    conceded: amount(matches, team, other, :conceded),
+  }
+}
+
+pub proof fn amounts_are_a_tally(matches: [Match], team: Int, other: Int) {
+  claim tally_of(matches, team, other).is_possible()
+  claim every stat: Stat {
+    tally_of(matches, team, other).get(stat) == amount(matches, team, other, stat)
+  }
+
+  if matches.size > 0 {
+    amounts_are_a_tally(matches[..matches.size - 1], team, other)
+  }
+}
+
+// One team's win is the other's loss, and so on.
+pub proof fn sides_agree(matches: [Match], team: Int, other: Int) {
+  require team != other
+  claim amount(matches, team, other, :played) == amount(matches, other, team, :played)
+  claim amount(matches, team, other, :drawn) == amount(matches, other, team, :drawn)
+  claim amount(matches, team, other, :won) == amount(matches, other, team, :lost)
+  claim amount(matches, team, other, :scored) == amount(matches, other, team, :conceded)
+  claim amount(matches, team, other, :difference) == -amount(matches, other, team, :difference)
+}
+
+// No other match of the list is between the same teams as this one.
+pub proof fn only_match(matches: [Match], team_count: Int, at: Int, stat: Stat) {
+  require is_round_robin(matches, team_count), 0 <= at < matches.size
+  claim amount(matches, matches[at].home, matches[at].away, stat)
+    == part(matches[at], matches[at].home, matches[at].away, stat)
+
+  game = matches[at]
+  prove matches.sum(_ => 0) == 0
+  sum_differs_at(matches, at, each => part(each, game.home, game.away, stat), _ => 0)
+}
+
+pub proof fn teams_meet_once(matches: [Match], team_count: Int, team: Int, other: Int) {
+  require is_round_robin(matches, team_count), team != other
+  claim amount(matches, team, other, :played) <= 1
+
+  match matches.find_where(game => part(game, team, other, :played) != 0) {
+    some(at) => {
+      only_match(matches, team_count, at, :played)
+      sides_agree(matches, team, other)
+    }
+    none => sum_bounds(matches, game => part(game, team, other, :played), 0, 0)
+  }
+}
+
+// What a team's matches against the first `count` teams add up to.
+pub spec fn against_first(matches: [Match], team: Int, count: Int, stat: Stat) -> Int {
+  if count <= 0 { return 0 }
+  against_first(matches, team, count - 1, stat)
+    + if count - 1 == team { 0 } else { amount(matches, team, count - 1, stat) }
+}
+
+pub proof fn matches_add_up(matches: [Match], team_count: Int, team: Int, stat: Stat) {
+  require every game in matches { game.away < team_count }
+  claim amount(matches, team, team, stat) == against_first(matches, team, team_count, stat)
+
+  if matches.last() is some(game) {
+    matches_add_up(matches[..matches.size - 1], team_count, team, stat)
+    against_one_more(matches[..matches.size - 1], game, team, team_count, stat)
+  }
+}
+
+proof fn against_one_more(earlier: [Match], game: Match, team: Int, count: Int, stat: Stat) {
+  claim against_first(earlier + [game], team, count, stat)
+    == against_first(earlier, team, count, stat)
+      + if (if team == game.home { game.away } else { game.home }) < count {
+        part(game, team, team, stat)
+      } else {
+        0
+      }
+
+  if count > 0 { against_one_more(earlier, game, team, count - 1, stat) }
+}
+
+pub proof fn games_are_limited(matches: [Match], team_count: Int, team: Int) {
+  require is_round_robin(matches, team_count), 0 <= team < team_count
+  claim amount(matches, team, team, :played) < team_count
+
+  matches_add_up(matches, team_count, team, :played)
+  games_against_first(matches, team_count, team, team_count)
+}
+
+proof fn games_against_first(matches: [Match], team_count: Int, team: Int, count: Int) {
+  require is_round_robin(matches, team_count), team >= 0, count >= 0
+  claim against_first(matches, team, count, :played) <= if team < count { count - 1 } else { count }
+
+  if count > 0 {
+    games_against_first(matches, team_count, team, count - 1)
+    if count - 1 != team { teams_meet_once(matches, team_count, team, count - 1) }
+  }
+}
+
+// What the first `count` teams' entries for this stat add up to.
+pub spec fn column_sum(matches: [Match], count: Int, stat: Stat) -> Int {
+  if count <= 0 { return 0 }
+  column_sum(matches, count - 1, stat) + amount(matches, count - 1, count - 1, stat)
+}
+
+pub proof fn columns_balance(matches: [Match], team_count: Int) {
+  require every game in matches { game.away < team_count }
+  claim column_sum(matches, team_count, :scored) == column_sum(matches, team_count, :conceded)
+  claim column_sum(matches, team_count, :won) == column_sum(matches, team_count, :lost)
+  claim column_sum(matches, team_count, :difference) == 0
+  claim column_sum(matches, team_count, :played) % 2 == 0
+  claim column_sum(matches, team_count, :drawn) % 2 == 0
+
+  if matches.last() is some(game) {
+    columns_balance(matches[..matches.size - 1], team_count)
+    column_of_one_more(matches[..matches.size - 1], game, team_count)
+  }
+}
+
+proof fn column_of_one_more(earlier: [Match], game: Match, count: Int) {
+  claim every stat: Stat {
+    column_sum(earlier + [game], count, stat)
+      == column_sum(earlier, count, stat)
+        + (if game.home < count { share_of(game, game.home, stat) } else { 0 })
+        + (if game.away < count { share_of(game, game.away, stat) } else { 0 })
+  }
+
+  if count > 0 { column_of_one_more(earlier, game, count - 1) }
+}
