@@ -43,6 +43,7 @@ pub spec fn tally_of(matches: [Match], team: Int, other: Int) -> Tally {
 }
 
 pub proof fn amounts_are_a_tally(matches: [Match], team: Int, other: Int) {
+  about tally_of(matches, team, other)
   claim tally_of(matches, team, other).is_possible()
   claim every stat: Stat {
     tally_of(matches, team, other).get(stat) == amount(matches, team, other, stat)
