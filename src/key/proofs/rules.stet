@@ -1,0 +1,70 @@
+// Why the rules' sums come out right.
+part of rules
+
+spec fn are_in(quantities: [Quantity], known: Knowledge) -> Bool {
+  every quantity in quantities { quantity.is_in(known.team_count) }
+}
+
+spec fn sum_of(quantities: [Quantity], matches: [Match]) -> Int {
+  quantities.sum(quantity => quantity.value(matches))
+}
+
+proof fn column_adds_up(column: [Quantity], stat: Stat, matches: [Match]) {
+  require every team in 0..column.size {
+    column[team].team == team and column[team].opponent is none and column[team].stat == stat
+  }
+
+  claim sum_of(column, matches) == laws.column_sum(matches, column.size, stat)
+
+  if column.size > 0 { column_adds_up(column[..column.size - 1], stat, matches) }
+}
+
+spec fn have_equal_sums(
+  known: Knowledge,
+  left: [Quantity],
+  right: [Quantity],
+  matches: [Match],
+) -> Bool {
+  known.allows(matches)
+    and are_in(left, known)
+    and are_in(right, known)
+    and sum_of(left, matches) == sum_of(right, matches)
+}
+
+// These can be of any size, which the items of `every values: [Int]` can't.
+spec data Numbers { items: List<Int> }
+
+spec fn are_within(values: [Int], ranges: [Range]) -> Bool {
+  values.size == ranges.size and every at in 0..ranges.size { ranges[at].allows(values[at]) }
+}
+
+// Both sides of an equation, moved to the left.
+spec fn signed_values(left: [Quantity], right: [Quantity], matches: [Match]) -> Numbers {
+  claim result.items.sum() == sum_of(left, matches) - sum_of(right, matches)
+
+  Numbers {
+    items: left.map(quantity => quantity.value(matches))
+      + right.map(quantity => -quantity.value(matches)),
+  }
+}
+
+proof fn settled_and_open(known: Knowledge, column: [Quantity], matches: [Match]) {
+  require known.allows(matches), are_in(column, known)
+  claim sum_of(column, matches)
+    == column.filter_map(quantity => known.get(quantity).value()).sum()
+      + sum_of(column.filter(quantity => known.get(quantity).value() is none), matches)
+
+  if column.last() is some(last) {
+    earlier = column[..column.size - 1]
+    settled_and_open(known, earlier, matches)
+    prove column == earlier + [last]
+    prove known.get(last).allows(last.value(matches))
+    prove sum_of(column, matches) == sum_of(earlier, matches) + last.value(matches)
+    prove column.filter_map(quantity => known.get(quantity).value()).sum()
+      == earlier.filter_map(quantity => known.get(quantity).value()).sum()
+        + (known.get(last).value() else 0)
+    prove sum_of(column.filter(quantity => known.get(quantity).value() is none), matches)
+      == sum_of(earlier.filter(quantity => known.get(quantity).value() is none), matches)
+        + if known.get(last).value() is none { last.value(matches) } else { 0 }
+  }
+}
