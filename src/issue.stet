@@ -1,6 +1,6 @@
 // Makes the puzzle for one issue of the newsletter. The same request always gives the same issue.
 import random
-import ./key/chain { Step }
+import ./key/chain { Step, ends_at, follows_from }
 import ./league { Match, played_count }
 import ./puzzle { Puzzle }
 import ./season { Club, TeamCount }
@@ -16,6 +16,8 @@ pub type Issue {
   pub readonly key: List<Step>,
 }
   claim @clubs.size == @request.team_count and @puzzle.standings.rows.size == @request.team_count
+  claim follows_from(@key, @puzzle.standings)
+  claim ends_at(@key, @puzzle.standings.rows.size, @puzzle.results)
   claim match @request.played {
     some(played) => played_count(@puzzle.results) == played
     none => 3 * played_count(@puzzle.results) >= 2 * @puzzle.results.size
@@ -47,6 +49,7 @@ data Candidate { puzzle: Puzzle, key: List<Step> }
 fn invent(team_count: TeamCount, played: Size, edit rng: random.Rng) -> Candidate {
   claim result.puzzle.standings.rows.size == team_count
   claim played_count(result.puzzle.results) == played
+  claim chain.solves(result.key, result.puzzle.standings)
 
   loop {
     puzzle =

@@ -66,10 +66,23 @@ pub spec fn is_round_robin(matches: [Match], team_count: Int) -> Bool {
 pub fn fixtures(team_count: Size) -> List<Match> {
   claim is_round_robin(result, team_count)
   claim every game in result { game.score is none }
+  claim every game: Match {
+    if game.away < team_count and game.score is none { result.has(game) }
+  }
 
   var matches = List<Match>()
   for away in 0..team_count {
+    invariant every game: Match {
+      if game.away < away and game.score is none { matches.has(game) }
+    }
+
     for home in 0..away {
+      invariant every game: Match {
+        if (game.away < away or (game.away == away and game.home < home)) and game.score is none {
+          matches.has(game)
+        }
+      }
+
       invariant every game in matches { game.score is none }
       invariant every game in matches {
         game.away < away or (game.away == away and game.home < home)

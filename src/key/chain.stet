@@ -1,26 +1,131 @@
 // Boils down all that the rules find to a chain of steps that leads to the results.
-import ../league
-import ../standings { Table }
-import ./facts { Fact, Knowledge }
+import ../league { Match, is_round_robin }
+import ../search { same_fixtures }
+import ../standings { Table, fits }
+import ./facts { Fact, Knowledge, all_hold, is_given }
 import ./rules { Finding, Rule }
 
 // The conclusions follow from the premises by the rule, with nothing else known. Each premise is an
 // entry of the table or a conclusion of an earlier step.
 pub data Step { rule: Rule, premises: List<Fact>, conclusions: List<Fact> }
 
+// All results that make the premises true make the conclusions true too, however high their scores.
+pub spec fn Step.is_valid(self, team_count: Size) -> Bool {
+  every matches: [Match] {
+    if is_round_robin(matches, team_count) and all_hold(@premises, team_count, matches) {
+      all_hold(@conclusions, team_count, matches)
+    }
+  }
+}
+
+pub spec fn concluded(steps: [Step]) -> [Fact] { steps.flat_map(step => step.conclusions) }
+
+// Each step is valid, and starts from entries that can be read and from earlier conclusions.
+pub spec fn follows_from(steps: [Step], standings: Table) -> Bool {
+  every at in 0..steps.size {
+    steps[at].is_valid(standings.rows.size) and every fact in steps[at].premises {
+      is_given(fact, standings) or concluded(steps[..at]).has(fact)
+    }
+  }
+}
+
+// The conclusions are true of these results, and of no others.
+pub spec fn ends_at(steps: [Step], team_count: Size, results: [Match]) -> Bool {
+  every other: [Match] {
+    if same_fixtures(other, results) {
+      all_hold(concluded(steps), team_count, other) == (other == results)
+    }
+  }
+}
+
+pub spec fn solves(steps: [Step], standings: Table) -> Bool {
+  follows_from(steps, standings) and every results: [Match] {
+    if is_round_robin(results, standings.rows.size) and fits(standings.rows, results) {
+      ends_at(steps, standings.rows.size, results)
+    }
+  }
+}
+
 // Returns none if the rules don't settle every match, so that a solver would have to guess.
 pub fn deduce(standings: Table) -> List<Step>? {
+  claim if result is some(steps) { solves(steps, standings) }
+
   team_count = standings.rows.size
   given = facts.given_by(standings)
   var known = try Knowledge.of(team_count, given)
   findings = rules.follow(edit known)
   if findings.any(finding => finding.is_contradiction()) or not is_solved(known) { return none }
 
-  trace_back(team_count, given, without_detours(team_count, given, findings))
+  steps = trace_back(team_count, given, without_detours(team_count, given, findings))
+  if not is_solution(steps, standings) { panic("shortening a chain doesn't break it") }
+  steps
+}
+
+// Takes the steps afresh, so that nothing about how they were picked needs a proof.
+fn is_solution(steps: [Step], standings: Table) -> Bool {
+  claim if result { solves(steps, standings) }
+
+  team_count = standings.rows.size
+  given = facts.given_by(standings)
+  var stated = List<Fact>()
+  for at, step in steps {
+    invariant stated == concluded(steps[..at]) and follows_from(steps[..at], standings)
+    invariant every results: [Match] {
+      if is_round_robin(results, team_count) and fits(standings.rows, results) {
+        all_hold(given, team_count, results) and all_hold(stated, team_count, results)
+      }
+    }
+
+    if not step.premises.all(fact => given.has(fact) or stated.has(fact)) { return false }
+    if not step.keeps_its_rule(team_count) { return false }
+    stated.extend(step.conclusions)
+  }
+
+  known = Knowledge.of(team_count, stated) else return false
+  is_solved(known)
+}
+
+fn Step.keeps_its_rule(self, team_count: Size) -> Bool {
+  claim if result { @is_valid(team_count) }
+
+  known = Knowledge.of(team_count, @premises) else return false
+  rules.all_rules(team_count).has(@rule)
+    and @conclusions.all(fact => fact.quantity.is_in(team_count))
+    and leads_to(@rule, known, @conclusions)
 }
 
 fn is_solved(known: Knowledge) -> Bool {
-  league.fixtures(known.team_count).all(game => known.verdict(game.home, game.away) != :open)
+  claim every one: [Match] {
+    every other: [Match] {
+      if result and known.allows(one) and known.allows(other) and same_fixtures(other, one) {
+        other == one
+      }
+    }
+  }
+
+  are_settled =
+    league.fixtures(known.team_count).all(game => known.verdict(game.home, game.away) != :open)
+  prove every matches: [Match] {
+    every game in matches {
+      if are_settled and known.allows(matches) { known.verdict(game.home, game.away) != :open }
+    }
+  } by {
+    prove league.fixtures(known.team_count).has(Match { ..game, score: none })
+  }
+
+  prove every one: [Match] {
+    every other: [Match] {
+      every at in 0..one.size {
+        if are_settled and known.allows(one) and known.allows(other) and same_fixtures(other, one) {
+          other[at] == one[at]
+        }
+      }
+    }
+  } by {
+    prove known.verdict(one[at].home, one[at].away) != :open
+  }
+
+  are_settled
 }
 
 // Drops each use of a rule that the rest can do without. The early ones go first, as they find
@@ -62,6 +167,17 @@ fn trace_back(team_count: Size, given: [Fact], findings: [Finding]) -> List<Step
 }
 
 fn leads_to(rule: Rule, known: Knowledge, conclusions: [Fact]) -> Bool {
+  claim every matches: [Match] {
+    every fact in conclusions {
+      if result
+          and rule.is_law(known.team_count)
+          and known.allows(matches)
+          and fact.quantity.is_in(known.team_count) {
+        fact.holds(known.team_count, matches)
+      }
+    }
+  }
+
   var after = copy known
   rule.apply(edit after) is not none and conclusions.all(fact => after.implies(fact))
 }

@@ -9,6 +9,25 @@ test "a table that doesn't settle the results has no chain, and nor has an impos
   expect deduce(table_of(["2 2 0 0 2 0 6", "2 2 0 0 2 0 6", "? ? ? ? 0 ? ?"])) is none
 }
 
+fn easy_table() -> Table {
+  table_of(["? ? ? ? 3 0 6", "1 ? ? ? ? 2 ?", "? ? ? ? ? ? ?"])
+}
+
+test "a chain is refused if it lacks any step or premise, or belongs to another table" {
+  steps = deduce(easy_table()) else panic("it needs no guessing")
+  expect is_solution(steps, easy_table())
+  expect not is_solution(steps.reversed(), easy_table())
+  expect not is_solution(steps, table_of(["? ? ? ? 4 0 6", "1 ? ? ? ? 2 ?", "? ? ? ? ? ? ?"]))
+  for at, step in steps {
+    expect not is_solution(steps[..at] + steps[at + 1..], easy_table())
+    for premise in step.premises {
+      var damaged = copy steps
+      damaged[at].premises.retain(fact => fact != premise)
+      expect not is_solution(damaged, easy_table())
+    }
+  }
+}
+
 test "a chain uses only what came before, and ends at the results" (
   team_count: TeamCount,
   seed: Int,

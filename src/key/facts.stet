@@ -10,7 +10,7 @@ pub data Quantity { team: Team, opponent: Team?, stat: Stat }
 
 pub data Fact { quantity: Quantity, range: Range }
 
-pub spec fn Quantity.is_in(self, team_count: Int) -> Bool {
+pub fn Quantity.is_in(self, team_count: Size) -> Bool {
   @team < team_count and @opponent != @team and (@opponent else @team) < team_count
 }
 
@@ -19,11 +19,11 @@ pub spec fn Quantity.value(self, matches: [Match]) -> Int {
 }
 
 // The fact is true of a league with these results.
-pub spec fn Fact.holds(self, team_count: Int, matches: [Match]) -> Bool {
+pub spec fn Fact.holds(self, team_count: Size, matches: [Match]) -> Bool {
   @quantity.is_in(team_count) and @range.allows(@quantity.value(matches))
 }
 
-pub spec fn all_hold(facts: [Fact], team_count: Int, matches: [Match]) -> Bool {
+pub spec fn all_hold(facts: [Fact], team_count: Size, matches: [Match]) -> Bool {
   every fact in facts { fact.holds(team_count, matches) }
 }
 
@@ -42,7 +42,7 @@ pub spec fn is_given(fact: Fact, standings: Table) -> Bool {
   }
 }
 
-pub proof fn given_holds(fact: Fact, standings: Table, matches: [Match]) {
+proof fn given_holds(fact: Fact, standings: Table, matches: [Match]) {
   require is_given(fact, standings), fits(standings.rows, matches)
   claim fact.holds(standings.rows.size, matches)
 
@@ -57,6 +57,13 @@ pub proof fn given_holds(fact: Fact, standings: Table, matches: [Match]) {
 // The entries that can be read.
 pub fn given_by(standings: Table) -> List<Fact> {
   claim every fact in result { is_given(fact, standings) }
+  claim every matches: [Match] {
+    every fact in result {
+      if fits(standings.rows, matches) { fact.holds(standings.rows.size, matches) }
+    }
+  } by {
+    given_holds(fact, standings, matches)
+  }
 
   var facts = List<Fact>()
   for team, row in standings.rows {
