@@ -1,6 +1,6 @@
 // A damaged table with one solution, and the smudging that makes it.
 import random
-import ./league { Column, Match, is_round_robin }
+import ./league { Column, Match, column_total, is_round_robin }
 import ./search { find_rival, goal_limit, has_no_rival, is_limited, same_fixtures }
 import ./standings { Cell, Row, Table, fits }
 
@@ -19,6 +19,26 @@ pub type Puzzle { pub readonly standings: Table, pub readonly results: List<Matc
 pub spec fn is_needed(standings: Table, cell: Cell, results: [Match]) -> Bool {
   rows = standings.smudged(cell).rows
   not is_limited(rows, results) or not has_no_rival(rows, results)
+}
+
+// A solver who stops at the readable totals misses no score, and finds that the goals balance.
+pub proof fn goals_are_accounted_for(puzzle: Puzzle, at: Size) {
+  require at < puzzle.results.size
+
+  spec rows = puzzle.standings.rows
+  spec game = puzzle.results[at]
+  claim if game.score is some(score) {
+    goal_limit(rows[game.home], rows[game.away]) is some(limit) and score.home <= limit
+  }
+
+  claim if game.score is some(score) {
+    goal_limit(rows[game.away], rows[game.home]) is some(limit) and score.away <= limit
+  }
+
+  claim column_total(puzzle.results, rows.size, :scored)
+    == column_total(puzzle.results, rows.size, :conceded)
+
+  league.goals_balance(puzzle.results, rows.size)
 }
 
 // Returns none if even the whole table doesn't settle the results.
