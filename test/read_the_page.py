@@ -157,6 +157,7 @@ def check_page(team_count, seed, played=None, is_apart=False):
     scores = [score for (home, away), score in results.items() if home < away]
     count = len(scores) - scores.count(None)
     assert 3 * count >= 2 * len(scores) if played is None else count == played
+    assert all(max(score) <= 6 for score in scores if score)
 
     for team, column in itertools.product(range(team_count), range(7)):
         smudged = [list(row) for row in table]
