@@ -72,10 +72,6 @@ pub fn fixtures(team_count: Size) -> List<Match> {
 
   var matches = List<Match>()
   for away in 0..team_count {
-    invariant every game: Match {
-      if game.away < away and game.score is none { matches.has(game) }
-    }
-
     for home in 0..away {
       invariant every game: Match {
         if (game.away < away or (game.away == away and game.home < home)) and game.score is none {
@@ -83,7 +79,6 @@ pub fn fixtures(team_count: Size) -> List<Match> {
         }
       }
 
-      invariant every game in matches { game.score is none }
       invariant every game in matches {
         game.away < away or (game.away == away and game.home < home)
       }

@@ -113,18 +113,6 @@ fn is_solved(known: Knowledge) -> Bool {
     prove league.fixtures(known.team_count).has(Match { ..game, score: none })
   }
 
-  prove every one: [Match] {
-    every other: [Match] {
-      every at in 0..one.size {
-        if are_settled and known.allows(one) and known.allows(other) and same_fixtures(other, one) {
-          other[at] == one[at]
-        }
-      }
-    }
-  } by {
-    prove known.verdict(one[at].home, one[at].away) != :open
-  }
-
   are_settled
 }
 

@@ -50,6 +50,7 @@ proof fn given_holds(fact: Fact, standings: Table, matches: [Match]) {
     amount(matches, fact.quantity.team, fact.quantity.team, stat_of(column))
       == league.total(matches, fact.quantity.team, column)
   } by {
+    // The key and the table add up their entries alike.
     laws.amount_is_total(matches, fact.quantity.team, column)
   }
 }

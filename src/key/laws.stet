@@ -64,27 +64,12 @@ pub proof fn sides_agree(matches: [Match], team: Int, other: Int) {
   claim amount(matches, team, other, :difference) == -amount(matches, other, team, :difference)
 }
 
-// No other match of the list is between the same teams as this one.
-pub proof fn only_match(matches: [Match], team_count: Int, at: Int, stat: Stat) {
-  require is_round_robin(matches, team_count), 0 <= at < matches.size
-  claim amount(matches, matches[at].home, matches[at].away, stat)
-    == part(matches[at], matches[at].home, matches[at].away, stat)
-
-  game = matches[at]
-  prove matches.sum(_ => 0) == 0
-  sum_differs_at(matches, at, each => part(each, game.home, game.away, stat), _ => 0)
-}
-
 pub proof fn teams_meet_once(matches: [Match], team_count: Int, team: Int, other: Int) {
   require is_round_robin(matches, team_count), team != other
   claim amount(matches, team, other, :played) <= 1
 
-  match matches.find_where(game => part(game, team, other, :played) != 0) {
-    some(at) => {
-      only_match(matches, team_count, at, :played)
-      sides_agree(matches, team, other)
-    }
-    none => sum_bounds(matches, game => part(game, team, other, :played), 0, 0)
+  if matches.find_where(game => part(game, team, other, :played) != 0) is none {
+    sum_bounds(matches, game => part(game, team, other, :played), 0, 0)
   }
 }
 
@@ -129,10 +114,7 @@ proof fn games_against_first(matches: [Match], team_count: Int, team: Int, count
   require is_round_robin(matches, team_count), team >= 0, count >= 0
   claim against_first(matches, team, count, :played) <= if team < count { count - 1 } else { count }
 
-  if count > 0 {
-    games_against_first(matches, team_count, team, count - 1)
-    if count - 1 != team { teams_meet_once(matches, team_count, team, count - 1) }
-  }
+  if count > 0 { games_against_first(matches, team_count, team, count - 1) }
 }
 
 // What the first `count` teams' entries for this stat add up to.

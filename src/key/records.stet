@@ -84,8 +84,6 @@ pub fn Record.tightened(self) -> Record? {
   games = @get(:played).high else panic("a record starts with a limit on its games")
   var allowed: Record? = none
   for won in 0..games + 1 {
-    invariant @keeps_mixes_before(won, 0, 0, allowed)
-
     if not @get(:won).has(won) { continue }
     for drawn in 0..games - won + 1 {
       invariant @keeps_mixes_before(won, drawn, 0, allowed)

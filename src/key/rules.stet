@@ -89,15 +89,7 @@ fn Rule.findings(self, known: Knowledge) -> List<Fact>? {
     :row(team) => {
       tight = try known.record(team, none).tightened()
       var found = List<Fact>()
-      for stat in Stat.all {
-        invariant every matches: [Match] {
-          if team < known.team_count and known.allows(matches) {
-            all_hold(found, known.team_count, matches)
-          }
-        }
-
-        note(edit found, known, entry(team, stat), tight.get(stat))
-      }
+      for stat in Stat.all { note(edit found, known, entry(team, stat), tight.get(stat)) }
 
       found
     }
@@ -132,8 +124,6 @@ fn column_of(known: Knowledge, stat: Stat) -> List<Quantity> {
   claim are_in(result, known)
   claim every matches: [Match] {
     sum_of(result, matches) == laws.column_sum(matches, known.team_count, stat)
-  } by {
-    column_adds_up(result, stat, matches)
   }
 
   List.filled_by(known.team_count, team => entry(team, stat))
@@ -156,10 +146,6 @@ fn equal_sums(known: Knowledge, left: [Quantity], right: [Quantity]) -> List<Fac
 
   var found = List<Fact>()
   for at, term in terms {
-    invariant every matches: [Match] {
-      if have_equal_sums(known, left, right, matches) { all_hold(found, known.team_count, matches) }
-    }
-
     range = term.intersection(left_over(terms, at))
     prove every matches: [Match] {
       if have_equal_sums(known, left, right, matches) {

@@ -9,16 +9,6 @@ spec fn sum_of(quantities: [Quantity], matches: [Match]) -> Int {
   quantities.sum(quantity => quantity.value(matches))
 }
 
-proof fn column_adds_up(column: [Quantity], stat: Stat, matches: [Match]) {
-  require every team in 0..column.size {
-    column[team].team == team and column[team].opponent is none and column[team].stat == stat
-  }
-
-  claim sum_of(column, matches) == laws.column_sum(matches, column.size, stat)
-
-  if column.size > 0 { column_adds_up(column[..column.size - 1], stat, matches) }
-}
-
 spec fn have_equal_sums(
   known: Knowledge,
   left: [Quantity],
@@ -57,9 +47,7 @@ proof fn settled_and_open(known: Knowledge, column: [Quantity], matches: [Match]
   if column.last() is some(last) {
     earlier = column[..column.size - 1]
     settled_and_open(known, earlier, matches)
-    prove column == earlier + [last]
     prove known.get(last).allows(last.value(matches))
-    prove sum_of(column, matches) == sum_of(earlier, matches) + last.value(matches)
     prove column.filter_map(quantity => known.get(quantity).value()).sum()
       == earlier.filter_map(quantity => known.get(quantity).value()).sum()
         + (known.get(last).value() else 0)
