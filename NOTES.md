@@ -12,9 +12,11 @@
 3. The goals scored add up to the goals conceded.
 4. Every score has a readable total that it can't go above.
 5. The smudging goes as far as it can: one more smudge would break rule 1 or rule 4.
-6. Each step of the key follows from the table and the steps before it, and the key reaches every
-   result.
+6. Each step of the key follows from the table and the earlier steps that it cites, and the key
+   reaches every result.
 7. The puzzle doesn't give away what's under a smudge.
+8. A puzzle and a key that are printed apart, with the same other options, belong together.
+9. As many matches have been played as `--played` asked for.
 
 ## Other rules
 - A win earns 3 points and a draw earns 1. There's no home advantage.
@@ -27,4 +29,6 @@
 - A season is thrown away if its whole table doesn't settle the results, or if its smudged table
   would need a guess. Of eight that remain, the one with the liveliest scores and a short key is
   printed.
+- A puzzle's number stands for the same puzzle in later builds, since its key may be printed a month
+  after it.
 - The page is as wide as A4, and as long as it needs to be.

@@ -30,17 +30,46 @@ The same `--seed`, `--teams` and `--played` make the same puzzle again. Five tea
 seconds. The exit code is 2 for a wrong option, and 1 if the page can't be saved.
 
 ## What's proved
-These hold for every puzzle that's made (src/puzzle.stet and src/league.stet):
+These hold for every puzzle that's made. They're about the puzzle and its key as data, before either
+is put into words or drawn.
+
+The table (src/puzzle.stet and src/league.stet):
 - The results fit every entry that can be read, and no other results do, however high their scores.
 - No two teams meet twice, and no team plays itself.
 - The goals scored in those results add up to the goals conceded.
-- Every score is limited by a total that can be read.
+- For every score there's a total that can be read, and the score isn't above it.
 - Smudging any one more entry would let other results fit, or leave a score without such a total.
 
+The options (src/main.stet and src/issue.stet):
+- The puzzle that's drawn is made from the `--seed`, `--teams` and `--played` that were given,
+  whatever `--show` says.
+- It has that many teams, and that many matches have been played. Without `--played`, at least two
+  thirds have.
+
+The deductions (src/key/rules.stet):
+- Whatever a rule of deduction finds is true of all results that agree with what it was told.
+
+## What's checked on every run
+Picking the key's steps isn't proved. The finished chain is taken afresh, and the program panics,
+with no page, if that check fails. A chain that passes is proved to be right (src/key/chain.stet):
+- Each step starts from entries that can be read, and from what earlier steps concluded.
+- Its conclusions follow from those premises alone, however high the scores might be.
+- Together, the conclusions are true of the puzzle's results and of no others.
+
 ## What's only tested
+test/read_the_page.py (which needs python3) reads about 70 pages from the built program, by where
+things stand on them. It solves each table by its own search, and shares no code with the program.
 - What a match adds to each column, which the proofs take as their definition.
-- The key: each step follows from the table and earlier steps, its sentences are true, and it ends at
-  the results.
-- The page: it shows the puzzle that was made, with a blank grid and no number under a smudge.
-  test/read_the_page.py solves printed tables by its own search, and checks their keys against that.
-- That a puzzle is found at all. Seasons are played until one will do.
+- The key's English and its citations. Each sentence is true, each premise is in the table or in the
+  steps that it cites, and no cited step is beside the point. No scores of up to 15 a side make a
+  step's premises true and its conclusion false. Every result is announced once.
+- The page. Each entry and score is in the right row and column, the puzzle's grid is blank, and
+  there's no number under a smudge or hint beside the table. Nothing overlaps or runs off the page,
+  going by an estimate of Helvetica's widths.
+- That a puzzle and a key which are printed apart are the two halves of the whole page.
+- That a number stands for the same puzzle in a later build, which is tried on three puzzles.
+- That the liveliest of eight puzzles is printed, and that no team scores more than six in a match.
+- That a puzzle is found at all, and without a panic. Seasons are played until one will do.
+
+Nothing checks that a smudge's shape gives no hint, but the code that draws it isn't told what it
+hides.
