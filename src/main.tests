@@ -45,6 +45,15 @@ test "the puzzle and the key that are printed apart are the two halves of the wh
   })
 }
 
+test "a key isn't printed by itself unless its puzzle's number is given" with scenarios {
+  with_tool(() => {
+    expect run_command("--show puzzle").stdout.contains("smudge")
+
+    result = run_command("--show key")
+    expect result.exit_code == 2 and result.stdout == "" and result.stderr.contains("--seed")
+  })
+}
+
 test "a league that can't be played is refused" with scenarios {
   with_tool(() => {
     for (arguments, message) in [
