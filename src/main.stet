@@ -38,6 +38,14 @@ fn main() -> u8 {
     any Issue.new(_) returned made { identical(shown, made) }
   }
 
+  // The parts are those that were asked for. A key without its puzzle answers one that's already in
+  // print, so it can't be for a number that was made up.
+  claim before page.draw(shown, parts) {
+    any cli.read<Options>(_, _, _, _, _) returned asked {
+      parts == asked.show and (parts != :key or asked.seed == shown.request.seed)
+    }
+  }
+
   options = cli.read<Options>("match-scores") catch e { return cli.report(e) }
   most = season.match_count(options.teams)
   if options.played is some(played) and played > most {
