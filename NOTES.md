@@ -15,7 +15,8 @@
 6. Each step of the key follows from the table and the earlier steps that it cites, and the key
    reaches every result.
 7. The puzzle doesn't give away what's under a smudge.
-8. A puzzle and a key that are printed apart, with the same other options, belong together.
+8. A puzzle and a key that are printed apart, with the same other options, belong together. So a key
+   is never printed by itself for a number that the program made up.
 9. As many matches have been played as `--played` asked for.
 
 ## Other rules

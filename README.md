@@ -23,7 +23,7 @@ Every puzzle can be solved without guessing.
 | `--teams N` | how many teams there are, from 3 to 5 | 4 |
 | `--played N` | how many matches have been played, which the puzzle doesn't say | two thirds or more |
 | `--seed N` | the puzzle's number, which is printed on the page | a new one |
-| `--show` | `both`, `puzzle` or `key` | `both` |
+| `--show` | `both`, `puzzle` or `key`, which needs `--seed` | `both` |
 | `-o FILE` | where to save the page | standard output |
 
 The same `--seed`, `--teams` and `--played` make the same puzzle again. Five teams can take a few
@@ -45,6 +45,7 @@ The options (src/main.stet and src/issue.stet):
   whatever `--show` says.
 - It has that many teams, and that many matches have been played. Without `--played`, at least two
   thirds have.
+- A key is never drawn by itself for a number that wasn't given.
 
 The deductions (src/key/rules.stet):
 - Whatever a rule of deduction finds is true of all results that agree with what it was told.

@@ -11,7 +11,7 @@ data Options {
   seed: Int?,            // the puzzle's number (default: a new one)
   show: Parts = :both,   // what goes on the page
   out: cli.File?,        // where to save the page (default: print it)
-}
+} where show != :key or seed is not none, "--show key needs --seed, the number on the puzzle's page"
 
 Options is cli.Cli {
   teams as "--teams N",
