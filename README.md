@@ -42,7 +42,7 @@ The table (src/puzzle.stet and src/league.stet):
 
 The options (src/main.stet and src/issue.stet):
 - The puzzle that's drawn is made from the `--seed`, `--teams` and `--played` that were given,
-  whatever `--show` says.
+  whatever `--show` says. Its random numbers start from that seed, and nothing else goes into it.
 - It has that many teams, and that many matches have been played. Without `--played`, at least two
   thirds have.
 - A key is never drawn by itself for a number that wasn't given.

@@ -26,8 +26,12 @@ pub type Issue {
 // The liveliest of this many puzzles is the one that's printed.
 const shortlist_size = 8
 
-pub fn Issue.new(request: Request) -> Issue {
+pub fn Issue.new(request: Request) -> Issue uses nothing {
   claim result.request == request
+
+  // All that's left to chance comes from the puzzle's number.
+  claim before random.new(seed) { seed == request.seed }
+  claim never uses random.stream
 
   var rng = random.new(request.seed)
   clubs = season.invent_clubs(request.team_count, edit rng)
