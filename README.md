@@ -68,7 +68,7 @@ things stand on them. It solves each table by its own search, and shares no code
   there's no number under a smudge or hint beside the table. Nothing overlaps or runs off the page,
   going by an estimate of Helvetica's widths.
 - That a puzzle and a key which are printed apart are the two halves of the whole page.
-- That a number stands for the same puzzle in a later build, which is tried on three puzzles.
+- That a number stands for the same puzzle in a later build, which is tried on about 300 puzzles.
 - That the liveliest of eight puzzles is printed, and that no team scores more than six in a match.
 - That a puzzle is found at all, and without a panic. Seasons are played until one will do.
 

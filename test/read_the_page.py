@@ -7,10 +7,12 @@ argument sets how many seeds to try.
 """
 import functools
 import itertools
+import json
 import os
 import re
 import subprocess
 import sys
+import zlib
 
 from layout import BOX, SMUDGE, lines_of, read_cells, read_marks, read_steps, split_at, words_of
 from logic import check_steps, check_the_checker
@@ -167,7 +169,27 @@ def check_page(team_count, seed, played=None, is_apart=False):
     check_key(key, seed, clubs, table, results)
 
 
+def checksum_of_puzzles(count, *arguments):
+    """Sums up the clubs and tables of so many puzzles. How they're drawn makes no difference."""
+    seeds = [6661 * at for at in range(count)]
+    pages = [read_page(*arguments, "--seed", str(seed), "--show", "puzzle") for seed in seeds]
+    return zlib.crc32(json.dumps(list(map(read_puzzle, pages, seeds))).encode())
+
+
+def check_numbers_in_print():
+    """If this fails, numbers that are already in print have come to mean other puzzles.
+
+    It takes hundreds, since the key's length helps to pick a puzzle. So a change to the rules of
+    deduction may alter only one in twenty.
+    """
+    assert checksum_of_puzzles(100, "--teams", "3") == 0x8c7e6867
+    assert checksum_of_puzzles(150) == 0x72afe71a
+    assert checksum_of_puzzles(50, "--played", "5") == 0x57a96c06
+    assert checksum_of_puzzles(10, "--teams", "5") == 0xd21f0fb0
+
+
 check_the_checker()
+check_numbers_in_print()
 for seed in range(int(sys.argv[1]) if len(sys.argv) > 1 else 20):
     check_page(3, seed)
     check_page(4, seed)
