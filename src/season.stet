@@ -26,7 +26,7 @@ pub fn invent_clubs(team_count: TeamCount, edit rng: random.Rng) -> List<Club> {
 
   var clubs = List<Club>()
   for team, ending in rng.sample(endings, team_count) {
-    village = rng.choice(villages[team]) else panic("each letter has villages")
+    village = villages[team][rng.below(villages[team].size)]
     clubs.push(Club { village, ending })
   }
 
@@ -40,7 +40,7 @@ pub fn pick_played(team_count: TeamCount, edit rng: random.Rng) -> Size {
   claim result <= match_count(team_count) and 3 * result >= 2 * match_count(team_count)
 
   all = match_count(team_count)
-  all - rng.between(0, all / 3)
+  all - rng.below(all / 3 + 1)
 }
 
 // Plays so many of the fixtures, picked at random, and leaves the rest without a score.
@@ -69,7 +69,7 @@ const even_odds_of_scoring = 0.2
 fn attack(edge: F64, edit rng: random.Rng) -> Goals {
   var goals = 0
   for _ in 0..chances_per_match {
-    if rng.chance(even_odds_of_scoring * edge) { goals += 1 }
+    if rng.float() < even_odds_of_scoring * edge { goals += 1 }
   }
 
   goals
