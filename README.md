@@ -67,10 +67,9 @@ things stand on them. It solves each table by its own search, and shares no code
 - The page. Each entry and score is in the right row and column, the puzzle's grid is blank, and
   there's no number under a smudge or hint beside the table. Nothing overlaps or runs off the page,
   going by an estimate of Helvetica's widths.
+- That a smudge's shape gives no hint. Puzzles with one number and different results get the same
+  shapes.
 - That a puzzle and a key which are printed apart are the two halves of the whole page.
 - That a number stands for the same puzzle in a later build, which is tried on about 300 puzzles.
 - That the liveliest of eight puzzles is printed, and that no team scores more than six in a match.
 - That a puzzle is found at all, and without a panic. Seasons are played until one will do.
-
-Nothing checks that a smudge's shape gives no hint, but the code that draws it isn't told what it
-hides.

@@ -45,6 +45,22 @@ test "the puzzle and the key that are printed apart are the two halves of the wh
   })
 }
 
+// The smudges on a page, in the order that they were drawn, without where they stand.
+fn smudges_on(page_text: Str) -> List<Text> {
+  page_text.lines()
+    .filter_map(line => line.strip_prefix(`<g class="smudge"`)?.cut(')').1.map(s => copy s))
+}
+
+test "a smudge's shape depends on the puzzle's number, and not on the results" with scenarios {
+  played = each(0..6)
+  with_tool(() => {
+    finished = smudges_on(run_command("--seed 5 --played 6").stdout)
+    unfinished = smudges_on(run_command("--seed 5 --played {played}").stdout)
+    shared_count = min(finished.size, unfinished.size)
+    expect shared_count >= 14 and unfinished[..shared_count] == finished[..shared_count]
+  })
+}
+
 test "a key isn't printed by itself unless its puzzle's number is given" with scenarios {
   with_tool(() => {
     expect run_command("--show puzzle").stdout.contains("smudge")
