@@ -5,7 +5,7 @@ import ./records { Stat }
 
 // Joins words as in "a, b and c".
 pub fn listed(items: [Text], conjunction: Str = "and") -> Text {
-  last = items.last() else return ""
+  last = items.last() else panic("a sentence has something to list")
   if items.size == 1 { return last }
   "{items[..items.size - 1].join(", ")} {conjunction} {last}"
 }

@@ -119,7 +119,8 @@ fn Teller.match_points(self, team: Team, opponent: Team, about: [Fact]) -> List<
 
   points = @points(team, about)
   outcome = @outcomes.get(pair(team, opponent)) else return points
-  stat = Knowledge.of(@names.size, about)?.outcome(team, opponent) else return points
+  known = Knowledge.of(@names.size, about) else panic("a chain has no contradictions")
+  stat = known.outcome(team, opponent) else return points
 
   // "Beat them by 2 goals" has the outcome in it already.
   goals = points.filter(point => point.quantity.stat is :scored | :conceded | :difference)
@@ -193,7 +194,9 @@ fn Teller.settle_outcomes(edit self, number: Int) -> Text {
 // The steps before this one that it takes to know something.
 fn Teller.sources(self, number: Int, is_known: fn(Knowledge) -> Bool) -> List<Int> {
   used = chain.fewest(@names.size, @concluded_in.keys(), Set.of(@outcomes.values()), is_known)
-  used.filter_map(fact => @concluded_in.get(fact)).filter(source => source != number)
+  used
+    .map(fact => @concluded_in.get(fact) else panic("these facts were all concluded"))
+    .filter(source => source != number)
 }
 
 fn cite(sources: [Int]) -> Text {
