@@ -4,7 +4,16 @@
 - **What gives a score an upper limit?** A table with one solution limits every score, so that
   sentence of the spec would add nothing if any argument counted. It's read strictly here: for any
   two teams, the goals that one scored or the goals that the other conceded stay readable. That holds
-  even for teams that haven't met, since the solver doesn't know that yet.
+  even for teams that haven't met, since the solver doesn't know that yet. About one puzzle in
+  twelve, with four teams, keeps a total that a looser reading would smudge.
+- **Should a page's number be enough to get its key?** Today it also takes the same `--teams` and
+  `--played`, and the page doesn't say what `--played` was. If that's forgotten, the key has the same
+  number and clubs but answers another table, and nothing warns of it. The key could repeat its
+  table, so that a mix-up shows, or the number could include the options, which would change the
+  numbers in print.
+- **Should a page fit one sheet of A4?** Today it's as long as it needs to be. With its key, a puzzle
+  for four teams takes about 1.4 sheets, and a finished season of five about 1.8. The key could go on
+  a second page.
 
 ## Rules that must always hold
 1. Exactly one set of results fits what I can read in the table, and it's the one in the key.

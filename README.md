@@ -26,8 +26,9 @@ Every puzzle can be solved without guessing.
 | `--show` | `both`, `puzzle` or `key`, which needs `--seed` | `both` |
 | `-o FILE` | where to save the page | standard output |
 
-The same `--seed`, `--teams` and `--played` make the same puzzle again. Five teams can take a few
-seconds. The exit code is 2 for a wrong option, and 1 if the page can't be saved.
+The same `--seed`, `--teams` and `--played` make the same puzzle again. If you give `--played`, note
+it down for the key: it isn't on the page, and without it the same number means another puzzle. Five
+teams can take a few seconds. The exit code is 2 for a wrong option, and 1 if the page can't be saved.
 
 ## What's proved
 These hold for every puzzle that's made. They're about the puzzle and its key as data, before either
@@ -42,10 +43,10 @@ The table (src/puzzle.stet and src/league.stet):
 
 The options (src/main.stet and src/issue.stet):
 - The puzzle that's drawn is made from the `--seed`, `--teams` and `--played` that were given,
-  whatever `--show` says. Its random numbers start from that seed, and nothing else goes into it.
+  whatever `--show` says. Its random numbers start from that seed, and it has no other input.
 - It has that many teams, and that many matches have been played. Without `--played`, at least two
   thirds have.
-- A key is never drawn by itself for a number that wasn't given.
+- With `--show key`, it's never a puzzle whose number the program made up.
 
 The deductions (src/key/rules.stet):
 - Whatever a rule of deduction finds is true of all results that agree with what it was told.
