@@ -1,32 +1,25 @@
 # Notes
 
 ## Open questions about the spec
-- **What gives a score an upper limit?** A table with one solution limits every score, so that
-  sentence of the spec would add nothing if any argument counted. It's read strictly here: for any
-  two teams, the goals that one scored or the goals that the other conceded stay readable. That holds
-  even for teams that haven't met, since the solver doesn't know that yet. About one puzzle in
-  twelve, with four teams, keeps a total that a looser reading would smudge.
-- **Should a page's number be enough to get its key?** Today it also takes the same `--teams` and
-  `--played`, and the page doesn't say what `--played` was. If that's forgotten, the key has the same
-  number and clubs but answers another table, and nothing warns of it. The key could repeat its
-  table, so that a mix-up shows, or the number could include the options, which would change the
-  numbers in print.
-- **Should a page fit one sheet of A4?** Today it's as long as it needs to be. With its key, a puzzle
-  for four teams takes about 1.4 sheets, and a finished season of five about 1.8. The key could go on
-  a second page.
+None.
 
 ## Rules that must always hold
 1. Exactly one set of results fits what I can read in the table, and it's the one in the key.
 2. No two teams meet twice, and no team plays itself.
 3. The goals scored add up to the goals conceded.
-4. Every score has a readable total that it can't go above.
+4. Every score has a readable total that it can't go above. That's meant strictly: for any two teams,
+   even if they haven't met, the goals that one scored or the goals that the other conceded can be read.
 5. The smudging goes as far as it can: one more smudge would break rule 1 or rule 4.
 6. Each step of the key follows from the table and the earlier steps that it cites, and the key
    reaches every result.
-7. The puzzle doesn't give away what's under a smudge.
+7. The puzzle doesn't give away what's under a smudge. None of it appears above the fold, or anywhere
+   in a file made with `--show puzzle`.
 8. A puzzle and a key that are printed apart, with the same other options, belong together. So a key
    is never printed by itself for a number that the program made up.
 9. As many matches have been played as `--played` asked for.
+10. The key's table is exactly what the key's results add up to.
+11. Its unmarked entries are exactly those that I can read in the puzzle.
+12. A puzzle by itself fits one sheet of A4, which is 794 by 1123 pixels.
 
 ## Other rules
 - A win earns 3 points and a draw earns 1. There's no home advantage.
@@ -41,4 +34,11 @@
   printed.
 - A puzzle's number stands for the same puzzle in later builds, since its key may be printed a month
   after it.
-- The page is as wide as A4, and as long as it needs to be.
+- The number doesn't include the options. The key's table is what shows a mix-up.
+- The key has the whole table above its steps, with the puzzle's clubs, rows and columns in the same
+  order. An entry that was smudged has an asterisk, which survives a black-and-white photocopy, and a
+  note says so.
+- A key or a whole page is as wide as A4, and as long as it needs to be. But nearly every four-team
+  key fits one sheet, so the table may make a key at most 40 pixels longer than it was without one.
+- No type in the key's grid or table is smaller than the steps', and nothing overlaps, even with five
+  teams and the longest names.
