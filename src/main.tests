@@ -45,6 +45,19 @@ test "the puzzle and the key that are printed apart are the two halves of the wh
   })
 }
 
+fn height_of(page_text: Str) -> Int {
+  (_, some(rest)) = page_text.cut_text(`height="`) else panic("the page has no height")
+  rest.cut('"').0.to_int() else panic("a height is a whole number")
+}
+
+test "a puzzle by itself fits a sheet of A4" with scenarios {
+  teams = each(3..=5)
+  with_tool(() => {
+    page_text = run_command("--seed 5 --teams {teams} --played 2 --show puzzle").stdout
+    expect page_text.contains(`viewBox="0 0 794 `) and height_of(page_text) <= 1123
+  })
+}
+
 // The smudges on a page, in the order that they were drawn, without where they stand.
 fn smudges_on(page_text: Str) -> List<Text> {
   page_text.lines()
