@@ -3,7 +3,7 @@ import ./key/story { Paragraph, Settled }
 import ./svg { Sheet, Style, green, left, right }
 import ./wrap
 
-const font_size = 12
+pub const font_size = 12
 const line_height = 16
 const paragraph_gap = 9
 const gutter = 24

@@ -10,9 +10,20 @@ import ./standings { Table }
 import ./svg { Sheet, Style, gray, green, left, pale, right, white }
 
 const title = "Recover the Match Scores"
-const row_height = 40
-const heading_height = 28
 const name_width = 204
+
+// How large a table or a grid is drawn.
+data Scale { band_height: Int, heading_size: Int, row_height: Int, name_size: Int }
+
+// The puzzle has room to write in. The key is as small as its steps, to keep it on one sheet.
+const roomy = Scale { band_height: 28, heading_size: 14, row_height: 40, name_size: 16 }
+
+const compact = Scale {
+  band_height: 18,
+  heading_size: columns.font_size,
+  row_height: 16,
+  name_size: columns.font_size,
+}
 
 pub type Parts = both | puzzle | key
 
@@ -48,7 +59,7 @@ fn draw_puzzle(edit sheet: Sheet, clubs: [Club], standings: Table, seed: Int) {
     "The results",
     "Put the goals of the team on the left first. Cross out any match that hasn’t been played.",
   )
-  draw_grid(edit sheet, clubs, answers: [])
+  draw_grid(edit sheet, clubs, roomy, answers: [])
 }
 
 fn draw_fold(edit sheet: Sheet) {
@@ -66,7 +77,7 @@ fn draw_fold(edit sheet: Sheet) {
 fn draw_key(edit sheet: Sheet, issue: Issue) {
   draw_masthead(edit sheet, "The Key", issue.request.seed)
   sheet.y += 8
-  draw_grid(edit sheet, issue.clubs, issue.puzzle.results)
+  draw_grid(edit sheet, issue.clubs, compact, issue.puzzle.results)
   draw_heading(edit sheet, "How to get there", "A number in brackets points to an earlier step.")
   names = issue.clubs.map(club => club.village)
   columns.draw(edit sheet, story.tell(issue.key, names), names)
@@ -89,44 +100,53 @@ fn draw_heading(edit sheet: Sheet, words: Str, note: Str) {
 
 // A band of headings, which share the space to the right of the teams' names. Returns the width of
 // each.
-fn draw_band(edit sheet: Sheet, headings: [Text]) -> Int {
+fn draw_band(edit sheet: Sheet, headings: [Text], scale: Scale) -> Int {
   step = (right - left - name_width) / headings.size
-  sheet.box(left, sheet.y, right - left, heading_height, green)
+  sheet.box(left, sheet.y, right - left, scale.band_height, green)
   for at, heading in headings {
-    style = Style { size: 14, color: white, anchor: :middle, is_bold: true }
-    sheet.write(center_of(at, step), sheet.y + 19, heading, style)
+    style = Style { size: scale.heading_size, color: white, anchor: :middle, is_bold: true }
+    write_in_row(edit sheet, center_of(at, step), scale.band_height, heading, style)
   }
 
-  sheet.y += heading_height
+  sheet.y += scale.band_height
   step
 }
 
 fn center_of(column: Int, step: Int) -> Int { left + name_width + column * step + step / 2 }
 
-fn start_row(edit sheet: Sheet, at: Int, club: Club) {
-  if at % 2 == 1 { sheet.box(left, sheet.y, right - left, row_height, pale) }
-  sheet.write(left + 12, sheet.y + 26, "{club.village} {club.ending}", Style {
-    size: 16,
+// Writes halfway down the row that starts at `sheet.y`. A capital is 3/4 as tall as its font's
+// size.
+fn write_in_row(edit sheet: Sheet, x: Int, height: Int, words: Str, style: Style) {
+  sheet.write(x, sheet.y + height / 2 + style.size * 3 / 8, words, style)
+}
+
+fn start_row(edit sheet: Sheet, at: Int, club: Club, scale: Scale) {
+  if at % 2 == 1 {
+    sheet.box(left, sheet.y, right - left, scale.row_height, pale)
+  }
+
+  write_in_row(edit sheet, left + 12, scale.row_height, "{club.village} {club.ending}", Style {
+    size: scale.name_size,
     is_bold: true,
   })
 }
 
 fn draw_table(edit sheet: Sheet, clubs: [Club], standings: Table, seed: Int) {
   var rng = random.stream(seed, 1)
-  step = draw_band(edit sheet, Column.all.map(column => column.heading))
+  step = draw_band(edit sheet, Column.all.map(column => column.heading), roomy)
   for team, row in standings.rows {
-    start_row(edit sheet, team, clubs[team])
+    start_row(edit sheet, team, clubs[team], roomy)
     for at, column in Column.all {
       match row.get(column) {
         some(entry) => sheet.write(center_of(at, step), sheet.y + 27, "{entry}", Style {
           size: 20,
           anchor: :middle,
         })
-        none => sheet.add(ink.smudge(center_of(at, step), sheet.y + row_height / 2, edit rng))
+        none => sheet.add(ink.smudge(center_of(at, step), sheet.y + roomy.row_height / 2, edit rng))
       }
     }
 
-    sheet.y += row_height
+    sheet.y += roomy.row_height
   }
 
   sheet.box(left, sheet.y, right - left, 1, green)
@@ -136,10 +156,10 @@ fn draw_table(edit sheet: Sheet, clubs: [Club], standings: Table, seed: Int) {
 }
 
 // A staircase with a place for each two teams, which is blank unless `answers` has their match.
-fn draw_grid(edit sheet: Sheet, clubs: [Club], answers: [Match]) {
-  step = draw_band(edit sheet, clubs[1..].map(club => "v {club.village}"))
+fn draw_grid(edit sheet: Sheet, clubs: [Club], scale: Scale, answers: [Match]) {
+  step = draw_band(edit sheet, clubs[1..].map(club => "v {club.village}"), scale)
   for home in 0..clubs.size - 1 {
-    start_row(edit sheet, home, clubs[home])
+    start_row(edit sheet, home, clubs[home], scale)
     for away in home + 1..clubs.size {
       x = center_of(away - 1, step)
       match answers.first_where(game => game.home == home and game.away == away) {
@@ -148,7 +168,7 @@ fn draw_grid(edit sheet: Sheet, clubs: [Club], answers: [Match]) {
       }
     }
 
-    sheet.y += row_height
+    sheet.y += scale.row_height
   }
 
   sheet.box(left, sheet.y, right - left, 1, green)
@@ -160,9 +180,10 @@ fn draw_blank(edit sheet: Sheet, x: Int) {
 }
 
 fn draw_answer(edit sheet: Sheet, x: Int, score: Score?) {
+  style = Style { size: columns.font_size, anchor: :middle }
   if score is some(goals) {
-    sheet.write(x, sheet.y + 27, "{goals.home} – {goals.away}", Style { size: 20, anchor: :middle })
+    write_in_row(edit sheet, x, compact.row_height, "{goals.home} – {goals.away}", style)
   } else {
-    sheet.write(x, sheet.y + 25, "not played", Style { size: 13, color: gray, anchor: :middle })
+    write_in_row(edit sheet, x, compact.row_height, "not played", Style { ..style, color: gray })
   }
 }

@@ -8,7 +8,7 @@ SMUDGE, BOX = "(smudge)", "(box)"
 A4_WIDTH = 794
 
 
-class Mark(collections.namedtuple("Mark", "text left top right bottom")):
+class Mark(collections.namedtuple("Mark", "text left top right bottom font_size", defaults=[None])):
     """Words, a smudge or a box to write in, and the part of the page that it takes up."""
     x = property(lambda mark: (mark.left + mark.right) / 2)
     y = property(lambda mark: (mark.top + mark.bottom) / 2)
@@ -43,7 +43,7 @@ def place(shape):
         width = sum(WIDTHS.get(character, 556) for character in shape.text) * size / 1000
         width *= 1.1 if shape.get("font-weight") == "bold" else 1
         left = x - width * {"start": 0, "middle": 0.5, "end": 1}[shape.get("text-anchor")]
-        return Mark(shape.text, left, y - 0.8 * size, left + width, y + 0.2 * size)
+        return Mark(shape.text, left, y - 0.8 * size, left + width, y + 0.2 * size, size)
     if tag(shape) == "g":
         assert shape.get("class") == "smudge" and {tag(part) for part in shape} == {"path"}
         x, y = map(float, re.match(r"translate\((\S+) (\S+)\)", shape.get("transform")).groups())

@@ -89,6 +89,10 @@ def read_grid(lines, clubs):
     return grid
 
 
+def font_sizes(lines):
+    return [mark.font_size for line in lines for mark in line]
+
+
 def check_key(lines, seed, clubs, table, results):
     names = [club.split()[0] for club in clubs]
     pairs = list(itertools.combinations(range(len(names)), 2))
@@ -96,6 +100,7 @@ def check_key(lines, seed, clubs, table, results):
     assert words_of(masthead) == ["The Key", f"No. {seed}"]
     for pair, words in read_grid(grid, clubs).items():
         assert words == ["%d – %d" % results[pair] if results[pair] else "not played"]
+    assert min(font_sizes(grid)) >= max(font_sizes(columns))
 
     steps = [read_step(lines, names) for lines in read_steps(columns)]
     for number, step in enumerate(steps, 1):
