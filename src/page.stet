@@ -5,11 +5,16 @@ import ./ink
 import ./issue { Issue }
 import ./key/story
 import ./league { Column, Match, Score, points_for_win }
+import ./puzzle { Puzzle }
 import ./season { Club }
-import ./standings { Table }
+import ./standings { Cell, Table }
 import ./svg { Sheet, Style, gray, green, left, pale, right, white }
 
 const title = "Recover the Match Scores"
+
+const legend =
+  "P played  ·  W won  ·  D drawn  ·  L lost  ·  F goals scored  ·  A goals conceded  ·  Pts points"
+
 const name_width = 204
 
 // How large a table or a grid is drawn.
@@ -78,6 +83,8 @@ fn draw_key(edit sheet: Sheet, issue: Issue) {
   draw_masthead(edit sheet, "The Key", issue.request.seed)
   sheet.y += 8
   draw_grid(edit sheet, issue.clubs, compact, issue.puzzle.results)
+  sheet.y += 10
+  draw_restored_table(edit sheet, issue.clubs, issue.puzzle)
   draw_heading(edit sheet, "How to get there", "A number in brackets points to an earlier step.")
   names = issue.clubs.map(club => club.village)
   columns.draw(edit sheet, story.tell(issue.key, names), names)
@@ -151,8 +158,32 @@ fn draw_table(edit sheet: Sheet, clubs: [Club], standings: Table, seed: Int) {
 
   sheet.box(left, sheet.y, right - left, 1, green)
   sheet.y += 18
-  legend = "P played  ·  W won  ·  D drawn  ·  L lost  ·  F goals scored  ·  A goals conceded  ·  Pts points"
   sheet.write(right, sheet.y, legend, Style { size: 12, color: gray, anchor: :end })
+}
+
+// The puzzle's table with every number in it, and an asterisk on each one that was smudged.
+fn draw_restored_table(edit sheet: Sheet, clubs: [Club], solved: Puzzle) {
+  style = Style { size: columns.font_size, anchor: :middle }
+  step = draw_band(edit sheet, Column.all.map(column => column.heading), compact)
+  for team, club in clubs {
+    start_row(edit sheet, team, club, compact)
+    for at, column in Column.all {
+      entry = solved.restore(Cell { team, column })
+
+      // Moving over by half an asterisk keeps the digits in line.
+      (mark, nudge) = if entry.was_smudged { ("*", 2) } else { ("", 0) }
+      x = center_of(at, step) + nudge
+      write_in_row(edit sheet, x, compact.row_height, "{entry.number}{mark}", style)
+    }
+
+    sheet.y += compact.row_height
+  }
+
+  sheet.box(left, sheet.y, right - left, 1, green)
+
+  // These hang in the space above the next heading, so they don't make the key longer.
+  sheet.write(left, sheet.y + 15, "* smudged in the puzzle", Style { ..style, anchor: :start })
+  sheet.write(right, sheet.y + 15, legend, Style { ..style, color: gray, anchor: :end })
 }
 
 // A staircase with a place for each two teams, which is blank unless `answers` has their match.

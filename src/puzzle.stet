@@ -1,6 +1,6 @@
 // A damaged table with one solution, and the smudging that makes it.
 import random
-import ./league { Column, Match, column_total, is_round_robin }
+import ./league { Column, Match, column_total, is_round_robin, total }
 import ./search { find_rival, goal_limit, has_no_rival, is_limited, same_fixtures }
 import ./standings { Cell, Row, Table, fits }
 
@@ -39,6 +39,23 @@ pub proof fn goals_are_accounted_for(puzzle: Puzzle, at: Size) {
     == column_total(puzzle.results, rows.size, :conceded)
 
   league.goals_balance(puzzle.results, rows.size)
+}
+
+// One place in the table, as the key shows it.
+pub data Restored { number: Int, was_smudged: Bool }
+
+pub fn Puzzle.restore(self, cell: Cell) -> Restored {
+  require cell.team < @standings.rows.size
+  claim result.number == total(@results, cell.team, cell.column)
+  claim result.was_smudged == (@standings.get(cell) is none)
+
+  // Whoever compares the right key with their puzzle never finds a difference.
+  claim if @standings.get(cell) is some(printed) { result.number == printed }
+
+  Restored {
+    number: @results.sum(game => game.share(cell.team, cell.column)),
+    was_smudged: @standings.get(cell) is none,
+  }
 }
 
 // Returns none if even the whole table doesn't settle the results.

@@ -20,6 +20,7 @@ from scoring import A, F, earned
 from sentences import read_step
 
 HEADINGS = ["P", "W", "D", "L", "F", "A", "Pts"]
+LEGEND = "P played · W won · D drawn · L lost · F goals scored · A goals conceded · Pts points"
 
 
 def read_page(*arguments):
@@ -93,14 +94,30 @@ def font_sizes(lines):
     return [mark.font_size for line in lines for mark in line]
 
 
+def check_restored_table(lines, clubs, table, results):
+    """Each entry is what the results add up to, and is marked unless the puzzle shows it."""
+    *rows, notes = lines
+    assert " ".join(words_of(notes)).split() == f"* smudged in the puzzle {LEGEND}".split()
+    cells = read_cells(rows)
+    assert list(cells) == clubs
+    for team, row in enumerate(cells.values()):
+        shares = [earned(score) for (own, _), score in results.items() if own == team]
+        totals = map(sum, zip(*shares))
+        assert list(row) == HEADINGS
+        assert list(row.values()) == [[f"{total}*" if printed is None else str(printed)]
+                                      for total, printed in zip(totals, table[team])]
+
+
 def check_key(lines, seed, clubs, table, results):
     names = [club.split()[0] for club in clubs]
     pairs = list(itertools.combinations(range(len(names)), 2))
-    (masthead, *grid), (_heading, *columns) = split_at(lines, "How to get there")
+    (masthead, *tables), (_heading, *columns) = split_at(lines, "How to get there")
+    grid, restored = split_at(tables, "P")
     assert words_of(masthead) == ["The Key", f"No. {seed}"]
     for pair, words in read_grid(grid, clubs).items():
         assert words == ["%d – %d" % results[pair] if results[pair] else "not played"]
-    assert min(font_sizes(grid)) >= max(font_sizes(columns))
+    check_restored_table(restored, clubs, table, results)
+    assert min(font_sizes(tables)) >= max(font_sizes(columns))
 
     steps = [read_step(lines, names) for lines in read_steps(columns)]
     for number, step in enumerate(steps, 1):
@@ -119,7 +136,7 @@ INSTRUCTIONS = (
     " over: no two teams meet more than once, and some may not have met yet. A win earns 3 points"
     " and a draw earns 1. Which matches have been played, and what was the score of each? There is"
     " only one answer. The table The teams are in alphabetical order."
-    " P played · W won · D drawn · L lost · F goals scored · A goals conceded · Pts points"
+    f" {LEGEND}"
     " The results Put the goals of the team on the left first. Cross out any match that hasn’t been"
     " played.")
 
@@ -209,4 +226,5 @@ for team_count in (3, 4):
 check_page(5, 2, played=4, is_apart=True)
 check_page(5, 1, played=10)
 check_page(5, 1, played=0)
+check_page(5, 40, played=2)  # This has the longest name, Dunmow Wanderers.
 check_page(4, -2**63)  # This is the longest number that the masthead has to hold.
