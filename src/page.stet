@@ -33,6 +33,14 @@ const compact = Scale {
 pub type Parts = both | puzzle | key
 
 pub fn draw(issue: Issue, parts: Parts) -> Text {
+  // The puzzle's half is drawn from the smudged table.
+  claim before draw_puzzle(_, _, shown, _) { shown == issue.puzzle.standings }
+
+  // An entry is only restored for this puzzle's key, and on a whole page only after the fold.
+  claim before Puzzle.restore(solved, _) {
+    identical(solved, issue.puzzle) and (parts == :key or (parts == :both and draw_fold returned _))
+  }
+
   var sheet = Sheet.new()
   sheet.y = 44
   if parts != :key {
