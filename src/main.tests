@@ -84,6 +84,14 @@ test "a key shows its table, so a forgotten --played can be seen" with scenarios
   })
 }
 
+test "a puzzle by itself has no number but those that can be read" with scenarios {
+  with_tool(() => {
+    page_text = run_command("--seed 12 --played 5 --show puzzle").stdout
+    expect words_on(page_text).filter(word => word[0].is_digit()).join(" ") == "7 6 2 0 0 4 3 0 0 1"
+    expect smudges_on(page_text).size == 18 and height_of(page_text) == 657
+  })
+}
+
 test "a whole page has the restored table below the fold, and only there" with scenarios {
   with_tool(() => {
     page_text = run_command("--seed 12 --teams 3").stdout
@@ -138,10 +146,11 @@ test "a smudge's shape depends on the puzzle's number, and not on the results" w
 }
 
 test "a key isn't printed by itself unless its puzzle's number is given" with scenarios {
+  arguments = each("--show key", "--played 5 --show key")
   with_tool(() => {
     expect run_command("--show puzzle").stdout.contains("smudge")
 
-    result = run_command("--show key")
+    result = run_command(arguments)
     expect result.exit_code == 2 and result.stdout == "" and result.stderr.contains("--seed")
   })
 }
