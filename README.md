@@ -2,7 +2,8 @@
 
 Makes a puzzle for a club newsletter. It plays an invented tournament, which may be unfinished, and
 smudges the league table for as long as the scores can still be recovered. The SVG page has the
-damaged table, a blank results grid and, below a fold, a key that's written out step by step:
+damaged table, a blank results grid and, below a fold, a key. The key has the results, the whole
+table with an asterisk on each entry that was smudged, and the reasoning, step by step:
 
 > **Dale’s wins.** Dale won 2 games in all [3] and didn’t score against Combe [2]. So they beat Amble
 > and Birch.
@@ -30,6 +31,20 @@ The same `--seed`, `--teams` and `--played` make the same puzzle again. If you g
 it down for the key: it isn't on the page, and without it the same number means another puzzle. Five
 teams can take a few seconds. The exit code is 2 for a wrong option, and 1 if the page can't be saved.
 
+A puzzle by itself fits one sheet of A4, and so does nearly every four-team key. A key or a whole
+page is as long as it needs to be.
+
+## Checking that a key is the right one
+The program can't know of an option that you forgot, and the wrong key may have the same number and
+clubs. So before you print a key, compare its table with the printed puzzle. The entries without an
+asterisk should be exactly those that you can read there: the same numbers, in the same places.
+
+If they differ, the key answers another puzzle:
+1. Check `--seed` against the puzzle's number, and `--teams` against its count of clubs.
+2. Try without `--played`, and then with each value of it, until the tables agree. It goes from 0 to
+   3 for three teams, to 6 for four and to 10 for five. Leaving it out isn't the same as giving the
+   number of matches that turn out to have been played, so try both.
+
 ## What's proved
 These hold for every puzzle that's made. They're about the puzzle and its key as data, before either
 is put into words or drawn.
@@ -40,6 +55,12 @@ The table (src/puzzle.stet and src/league.stet):
 - The goals scored in those results add up to the goals conceded.
 - For every score there's a total that can be read, and the score isn't above it.
 - Smudging any one more entry would let other results fit, or leave a score without such a total.
+
+The key's table (src/puzzle.stet and src/page.stet):
+- Each restored entry is what the results add up to. It counts as smudged exactly when it can't be
+  read in the puzzle, and otherwise it's the puzzle's own number.
+- The puzzle's half is drawn from the smudged table. No entry is restored with `--show puzzle`, or on
+  a whole page before the fold is drawn. Where things land on the page is only tested.
 
 The options (src/main.stet and src/issue.stet):
 - The puzzle that's drawn is made from the `--seed`, `--teams` and `--played` that were given,
@@ -68,6 +89,9 @@ things stand on them. It solves each table by its own search, and shares no code
 - The page. Each entry and score is in the right row and column, the puzzle's grid is blank, and
   there's no number under a smudge or hint beside the table. Nothing overlaps or runs off the page,
   going by an estimate of Helvetica's widths.
+- The key's table as it's drawn. It has the puzzle's clubs and columns, the right number in each
+  place, and an asterisk on just the smudged ones. No type in it or the grid is smaller than the steps'.
+- That a puzzle fits A4, and that the table adds at most 40 pixels to a key, for each size of league.
 - That a smudge's shape gives no hint. Puzzles with one number and different results get the same
   shapes.
 - That a puzzle and a key which are printed apart are the two halves of the whole page.
