@@ -1,0 +1,128 @@
+import random
+import ./examples { matches_of }
+
+test "teams are sorted by their names in lower case, and scores are turned to suit" {
+  cup = Tournament.read("""
+    # Autumn cup
+    Red Lion 4-4 Dog & Duck
+    the Crown 2–0 Red Lion
+
+    Red  Lion 3-0 Under 18s
+    Dog & Duck 0-0 Under 18s
+    Under 18s 0-1 the Crown
+    """)
+  expect cup.names == ["Dog & Duck", "Red Lion", "the Crown", "Under 18s"]
+  expect cup.results == matches_of(4, "4-4 - 0-2 0-0 3-0 1-0")
+
+  // By code point, é comes after z, and an underscore before any letter in lower case.
+  expect Tournament.read("Éze v zoo\nébène v _x\nAsh v zoo").names
+    == ["_x", "Ash", "zoo", "ébène", "Éze"]
+}
+
+test "a match that has v, or is left out, hasn't been played" {
+  expect Tournament.read("Oak 2-1 Elm\nAsh v Oak\n").results == matches_of(3, "- - 1-2")
+  expect Tournament.read("Oak v Elm\nAsh v Oak").results == matches_of(3, "- - -")
+}
+
+test "white space, comments, line endings and a byte-order mark don't matter" {
+  expect Tournament.read("\u{feff} Old\t Oak\u{a0}2-1\tElm \r\n \r\n  # 1-0 v\r\nAsh v Old Oak\r")
+    == Tournament.read("Old Oak 2-1 Elm\nAsh v Old Oak")
+}
+
+test "a name may be anything that isn't a score or v" {
+  name = each(
+    "Henry V",
+    "1860",
+    "A-1",
+    "1-",
+    "-1-0",
+    "1-2-3",
+    "1–2-3",
+    "1—0",
+    "vv",
+    "#1 Fans",
+    "<b>&[*",
+    "é".repeat(24),
+  )
+  expect Tournament.read("Oak 20-0 {name}\nElm 00-07 Oak").names.any(read => read == name)
+}
+
+fn fault_in(file: [u8]) -> BadFile? {
+  _ = Tournament.read(file) catch bad { return bad }
+  none
+}
+
+test "a bad file is refused at its first line at fault" {
+  (line, problem) = each(
+    ("Oak Ash", Problem.no_score),
+    ("Oak 1 - 0 Ash", :no_score),
+    ("Oak -1-0 Ash", :no_score),
+    ("Oak +1-0 Ash", :no_score),
+    ("Oak V Ash", :no_score),
+    ("Oak v 1-0 Ash", :several_scores),
+    ("Class 21-22 1-0 Ash", :several_scores),
+    ("1-0 Ash", :no_name),
+    ("Ash v", :no_name),
+    ("Ash 21-0 Oak", :too_many_goals),
+    ("Ash 0–99999999999999999999 Oak", :too_many_goals),
+    ("Wolverhampton Grammar XII v Oak", :name_too_long),
+    ("Oak v A\u{7}sh", :control_in_name),
+    ("Oak v A\u{9b}sh", :control_in_name),
+    ("Oak v \u{202e}Ash", :control_in_name),
+    ("Oak v Ash\u{ffff}", :control_in_name),
+    ("Ash 1-1 oak", :names_alike),
+    ("Ash v ASH", :names_alike),
+    ("Ash v ÉLM", :names_alike),
+    ("Ash v E\u{301}lm", :names_alike),
+    ("Ash 1-0 Ash", :plays_itself),
+    ("Oak 1-0 Élm", :pair_repeated),
+    ("Élm v Oak", :pair_repeated),
+  )
+  expect fault_in("# Cup\r\nOak 1-0 Élm\n\n{line}\nnonsense") == BadFile { line: 4, problem }
+}
+
+test "a file has three to five teams, and is all UTF-8" {
+  expect Tournament.read(each("", "# Cup\n", "A 1-0 B")) fails BadFile {
+    line: none,
+    problem: :too_few_teams,
+  }
+
+  expect Tournament.read("A v B\nC v D\nE v A\nF v A") fails BadFile {
+    line: some(4),
+    problem: :too_many_teams,
+  }
+
+  latin1: List<u8> = ['#', 0xe9]
+  expect Tournament.read(concat(["A v B\n", latin1])) fails BadFile {
+    line: some(2),
+    problem: :not_utf8,
+  }
+
+  expect Tournament.read(concat(["A B\n", latin1])) fails BadFile { line: some(1), .. }
+}
+
+type ListedGoals = Int where 0 <= it <= 20
+
+test "a season reads back the same, whatever the order of its lines and their teams" (
+  team_count: TeamCount,
+  scores: [(ListedGoals, ListedGoals)?; 10],
+  seed: Int,
+) {
+  all: List<Text> = ["_x", "ash", "Elm 2", "zoo", "Éze"]
+  var rng = random.new(seed), results = league.fixtures(team_count), lines = List<Text>()
+  for at, edit game in results {
+    game.score = scores[at].map(((home, away)) => Score { home, away })
+    (ahead, behind) =
+      scores[at].map(((home, away)) => ("{home}-{away}", "{away}–{home}")) else ("v", "v")
+    (home, away) = (all[game.home], all[game.away])
+    lines.push(if rng.chance(0.5) { "{home} {ahead} {away}" } else { "{away} {behind} {home}" })
+  }
+
+  rng.shuffle(edit lines)
+  read = Tournament.read(lines.join("\n"))
+  expect read.names == all[..team_count] and read.results == results
+}
+
+test "any bytes are read or refused" (file: List<u8>) {
+  if fault_in(file) is some(bad) { expect (bad.line is none) == (bad.problem == :too_few_teams) }
+}
