@@ -16,8 +16,8 @@ pub type Issue {
   pub readonly key: List<Step>,
 }
   claim @clubs.size == @request.team_count and @puzzle.standings.rows.size == @request.team_count
-  claim follows_from(@key, @puzzle.standings)
-  claim ends_at(@key, @puzzle.standings.rows.size, @puzzle.results)
+  claim follows_from(@key, @puzzle.standings, [])
+  claim ends_at(@key, @puzzle.standings.rows.size, [], @puzzle.results)
   claim match @request.played {
     some(played) => played_count(@puzzle.results) == played
     none => 3 * played_count(@puzzle.results) >= 2 * @puzzle.results.size
@@ -53,12 +53,12 @@ data Candidate { puzzle: Puzzle, key: List<Step> }
 fn invent(team_count: TeamCount, played: Size, edit rng: random.Rng) -> Candidate {
   claim result.puzzle.standings.rows.size == team_count
   claim played_count(result.puzzle.results) == played
-  claim chain.solves(result.key, result.puzzle.standings)
+  claim chain.solves(result.key, result.puzzle.standings, [])
 
   loop {
     puzzle =
       Puzzle.of(season.play(team_count, played, edit rng), team_count, edit rng) else continue
-    if chain.deduce(puzzle.standings) is some(key) { return Candidate { puzzle, key } }
+    if chain.deduce(puzzle.standings, []) is some(key) { return Candidate { puzzle, key } }
   }
 }
 

@@ -51,6 +51,11 @@ pub spec fn total(matches: [Match], team: Team, column: Column) -> Int {
 
 pub spec fn played_count(matches: [Match]) -> Int { matches.count(game => game.score is not none) }
 
+// Each of the given matches is among these, with the same score.
+pub spec fn includes(matches: [Match], given: [Match]) -> Bool {
+  every game in given { matches.has(game) }
+}
+
 // Every match is between teams of the league, and every pair of them is listed exactly once.
 pub spec fn is_round_robin(matches: [Match], team_count: Int) -> Bool {
   (every game in matches { game.away < team_count })

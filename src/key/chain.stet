@@ -1,12 +1,12 @@
 // Boils down all that the rules find to a chain of steps that leads to the results.
-import ../league { Match, is_round_robin }
+import ../league { Match, includes, is_round_robin }
 import ../search { same_fixtures }
 import ../standings { Table, fits }
-import ./facts { Fact, Knowledge, all_hold, is_given }
+import ./facts { Fact, Knowledge, all_hold, is_entry, is_result }
 import ./rules { Finding, Rule }
 
 // The conclusions follow from the premises by the rule, with nothing else known. Each premise is an
-// entry of the table or a conclusion of an earlier step.
+// entry of the table, a part of a given result or a conclusion of an earlier step.
 pub data Step { rule: Rule, premises: List<Fact>, conclusions: List<Fact> }
 
 // All results that make the premises true make the conclusions true too, however high their scores.
@@ -20,68 +20,90 @@ pub spec fn Step.is_valid(self, team_count: Size) -> Bool {
 
 pub spec fn concluded(steps: [Step]) -> [Fact] { steps.flat_map(step => step.conclusions) }
 
-// Each step is valid, and starts from entries that can be read and from earlier conclusions.
-pub spec fn follows_from(steps: [Step], standings: Table) -> Bool {
+// Each step is valid, and starts from entries that can be read, given results and earlier
+// conclusions.
+pub spec fn follows_from(steps: [Step], standings: Table, given: [Match]) -> Bool {
   every at in 0..steps.size {
     steps[at].is_valid(standings.rows.size) and every fact in steps[at].premises {
-      is_given(fact, standings) or concluded(steps[..at]).has(fact)
+      is_entry(fact, standings) or is_result(fact, given) or concluded(steps[..at]).has(fact)
     }
   }
 }
 
-// The conclusions are true of these results, and of no others.
-pub spec fn ends_at(steps: [Step], team_count: Size, results: [Match]) -> Bool {
+// The conclusions and the given results together are true of these results, and of no others.
+pub spec fn ends_at(steps: [Step], team_count: Size, given: [Match], results: [Match]) -> Bool {
   every other: [Match] {
     if same_fixtures(other, results) {
-      all_hold(concluded(steps), team_count, other) == (other == results)
+      (all_hold(concluded(steps), team_count, other) and includes(other, given))
+        == (other == results)
     }
   }
 }
 
-pub spec fn solves(steps: [Step], standings: Table) -> Bool {
-  follows_from(steps, standings) and every results: [Match] {
-    if is_round_robin(results, standings.rows.size) and fits(standings.rows, results) {
-      ends_at(steps, standings.rows.size, results)
-    }
+// A reader of this table and these given results can't rule out these matches.
+pub spec fn agrees(matches: [Match], standings: Table, given: [Match]) -> Bool {
+  is_round_robin(matches, standings.rows.size)
+    and fits(standings.rows, matches)
+    and includes(matches, given)
+}
+
+pub spec fn solves(steps: [Step], standings: Table, given: [Match]) -> Bool {
+  follows_from(steps, standings, given) and every results: [Match] {
+    if agrees(results, standings, given) { ends_at(steps, standings.rows.size, given, results) }
   }
+}
+
+// All that a reader starts from.
+fn clues_of(standings: Table, given: [Match]) -> List<Fact> {
+  facts.entries_of(standings) + facts.results_of(given)
+}
+
+// All that the rules find, if that settles every match.
+fn follow_to_end(team_count: Size, clues: [Fact]) -> List<Finding>? {
+  var known = try Knowledge.of(team_count, clues)
+  findings = rules.follow(edit known)
+  if findings.any(finding => finding.is_contradiction()) or not is_solved(known) { return none }
+  findings
+}
+
+// Whether `deduce` would find a chain. This is much quicker, as it doesn't shorten one.
+pub fn is_deducible(standings: Table, given: [Match]) -> Bool {
+  follow_to_end(standings.rows.size, clues_of(standings, given)) is not none
 }
 
 // Returns none if the rules don't settle every match, so that a solver would have to guess.
-pub fn deduce(standings: Table) -> List<Step>? {
-  claim if result is some(steps) { solves(steps, standings) }
+pub fn deduce(standings: Table, given: [Match]) -> List<Step>? {
+  claim if result is some(steps) { solves(steps, standings, given) }
 
   team_count = standings.rows.size
-  given = facts.given_by(standings)
-  var known = try Knowledge.of(team_count, given)
-  findings = rules.follow(edit known)
-  if findings.any(finding => finding.is_contradiction()) or not is_solved(known) { return none }
-
-  steps = trace_back(team_count, given, without_detours(team_count, given, findings))
-  if not is_solution(steps, standings) { panic("shortening a chain doesn't break it") }
+  clues = clues_of(standings, given)
+  findings = try follow_to_end(team_count, clues)
+  steps = trace_back(team_count, clues, without_detours(team_count, clues, findings))
+  if not is_solution(steps, standings, given) { panic("shortening a chain doesn't break it") }
   steps
 }
 
 // Takes the steps afresh, so that nothing about how they were picked needs a proof.
-fn is_solution(steps: [Step], standings: Table) -> Bool {
-  claim if result { solves(steps, standings) }
+fn is_solution(steps: [Step], standings: Table, given: [Match]) -> Bool {
+  claim if result { solves(steps, standings, given) }
 
   team_count = standings.rows.size
-  given = facts.given_by(standings)
+  clues = clues_of(standings, given)
   var stated = List<Fact>()
   for at, step in steps {
-    invariant stated == concluded(steps[..at]) and follows_from(steps[..at], standings)
+    invariant stated == concluded(steps[..at]) and follows_from(steps[..at], standings, given)
     invariant every results: [Match] {
-      if is_round_robin(results, team_count) and fits(standings.rows, results) {
-        all_hold(given, team_count, results) and all_hold(stated, team_count, results)
+      if agrees(results, standings, given) {
+        all_hold(clues, team_count, results) and all_hold(stated, team_count, results)
       }
     }
 
-    if not step.premises.all(fact => given.has(fact) or stated.has(fact)) { return false }
+    if not step.premises.all(fact => clues.has(fact) or stated.has(fact)) { return false }
     if not step.keeps_its_rule(team_count) { return false }
     stated.extend(step.conclusions)
   }
 
-  known = Knowledge.of(team_count, stated) else return false
+  known = Knowledge.of(team_count, facts.results_of(given) + stated) else return false
   is_solved(known)
 }
 
@@ -118,10 +140,10 @@ fn is_solved(known: Knowledge) -> Bool {
 
 // Drops each use of a rule that the rest can do without. The early ones go first, as they find
 // little, and a later use of the same rule often finds that too.
-fn without_detours(team_count: Size, given: [Fact], take findings: List<Finding>) -> List<Finding> {
+fn without_detours(team_count: Size, clues: [Fact], take findings: List<Finding>) -> List<Finding> {
   var kept = findings, at = 0
   while at < kept.size {
-    var known = from_truths(team_count, given), shorter = List<Finding>()
+    var known = from_truths(team_count, clues), shorter = List<Finding>()
     for other_at, finding in kept {
       if other_at == at { continue }
       found = finding.rule.apply(edit known) else panic("fewer facts can't make a contradiction")
@@ -135,8 +157,8 @@ fn without_detours(team_count: Size, given: [Fact], take findings: List<Finding>
 }
 
 // Works back from the results, and keeps only the facts that something later relies on.
-fn trace_back(team_count: Size, given: [Fact], findings: [Finding]) -> List<Step> {
-  var earlier = given + findings.flat_map(finding => finding.facts)
+fn trace_back(team_count: Size, clues: [Fact], findings: [Finding]) -> List<Step> {
+  var earlier = clues + findings.flat_map(finding => finding.facts)
   var needed = Set.of(fewest(team_count, earlier, Set(), known => is_solved(known)))
   var steps = List<Step>()
   for finding in reverse findings {

@@ -1,5 +1,5 @@
 // Facts about a league, and what a solver knows once they've been put together.
-import ../league { Column, Match, Score, Team, is_round_robin }
+import ../league { Column, Match, Score, Team, includes, is_round_robin }
 import ../standings { Table, fits }
 import ./laws { amount, tally_of }
 import ./ranges { Range, exactly }
@@ -34,7 +34,7 @@ pub fn share(team: Team, opponent: Team, stat: Stat) -> Quantity {
 }
 
 // The fact is an entry that can be read in the table.
-pub spec fn is_given(fact: Fact, standings: Table) -> Bool {
+pub spec fn is_entry(fact: Fact, standings: Table) -> Bool {
   fact.quantity.team < standings.rows.size and any column: Column {
     standings.rows[fact.quantity.team].get(column) is some(value)
       and fact
@@ -42,8 +42,8 @@ pub spec fn is_given(fact: Fact, standings: Table) -> Bool {
   }
 }
 
-proof fn given_holds(fact: Fact, standings: Table, matches: [Match]) {
-  require is_given(fact, standings), fits(standings.rows, matches)
+proof fn entry_holds(fact: Fact, standings: Table, matches: [Match]) {
+  require is_entry(fact, standings), fits(standings.rows, matches)
   claim fact.holds(standings.rows.size, matches)
 
   prove every column: Column {
@@ -56,14 +56,14 @@ proof fn given_holds(fact: Fact, standings: Table, matches: [Match]) {
 }
 
 // The entries that can be read.
-pub fn given_by(standings: Table) -> List<Fact> {
-  claim every fact in result { is_given(fact, standings) }
+pub fn entries_of(standings: Table) -> List<Fact> {
+  claim every fact in result { is_entry(fact, standings) }
   claim every matches: [Match] {
     every fact in result {
       if fits(standings.rows, matches) { fact.holds(standings.rows.size, matches) }
     }
   } by {
-    given_holds(fact, standings, matches)
+    entry_holds(fact, standings, matches)
   }
 
   var facts = List<Fact>()
@@ -71,6 +71,42 @@ pub fn given_by(standings: Table) -> List<Fact> {
     for column in Column.all {
       value = row.get(column) else continue
       facts.push(Fact { quantity: entry(team, stat_of(column)), range: exactly(value) })
+    }
+  }
+
+  facts
+}
+
+// What this match adds to one of its first team's entries.
+fn fact_of(game: Match, column: Column) -> Fact {
+  Fact {
+    quantity: share(game.home, game.away, stat_of(column)),
+    range: exactly(game.share(game.home, column)),
+  }
+}
+
+// The fact is a part of one of these results.
+pub spec fn is_result(fact: Fact, given: [Match]) -> Bool {
+  any game in given {
+    any column: Column { fact == fact_of(game, column) }
+  }
+}
+
+// Enough about each of these matches to settle it.
+pub fn results_of(given: [Match]) -> List<Fact> {
+  claim every fact in result { is_result(fact, given) }
+  claim every matches: [Match] {
+    every team_count: Size {
+      if is_round_robin(matches, team_count) and includes(matches, given) {
+        all_hold(result, team_count, matches)
+      }
+    }
+  }
+
+  var facts = List<Fact>()
+  for game in given {
+    for column in [Column.played, Column.scored, Column.conceded] {
+      facts.push(fact_of(game, column))
     }
   }
 

@@ -7,7 +7,7 @@ import ./ranges { at_most }
 import ./truth { is_true_of }
 
 fn knowledge_of(lines: [Str]) -> Knowledge {
-  Knowledge.of(lines.size, facts.given_by(table_of(lines))) else panic("each entry is possible")
+  Knowledge.of(lines.size, facts.entries_of(table_of(lines))) else panic("each entry is possible")
 }
 
 test "a total limits each match" {
@@ -47,7 +47,7 @@ test "whatever is smudged, the rules find only what's true" (team_count: TeamCou
   var rng = random.new(seed)
   results = season.play(team_count, rng.between(0, season.match_count(team_count)), edit rng)
   share_kept = rng.float()
-  given = facts.given_by(Table.of(results, team_count)).filter(_ => rng.chance(share_kept))
+  given = facts.entries_of(Table.of(results, team_count)).filter(_ => rng.chance(share_kept))
   var known = Knowledge.of(team_count, given) else panic("the table is true")
   for finding in follow(edit known) {
     expect not finding.is_contradiction()

@@ -2,7 +2,7 @@ import ../examples { matches_of, table_of }
 
 test "a small key, checked by hand" {
   standings = table_of(["1 ? ? ? ? 2 ?", "? ? ? ? 1 8 ?", "? ? ? ? ? 0 ?", "? ? ? 1 5 2 6"])
-  steps = chain.deduce(standings) else panic("it needs no guessing")
+  steps = chain.deduce(standings, []) else panic("it needs no guessing")
   paragraphs = tell(steps, ["Amble", "Birch", "Combe", "Dale"])
   expect paragraphs.map(paragraph => "{paragraph.topic}. {paragraph.reasoning}").join("\n") == """
     Birch’s row. Birch scored 1 goal and conceded 8 goals. So they had a goal difference of −7.
