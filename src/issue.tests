@@ -51,6 +51,6 @@ test "every size of league, however far it has got, has a puzzle whose key gives
   expect puzzle.results.count(game => game.score is not none) == played
 
   settled =
-    story.tell(key, clubs.map(club => club.village)).flat_map(paragraph => paragraph.settled)
+    story.tell(key, clubs.map(club => club.village), []).flat_map(paragraph => paragraph.settled)
   expect settled.map(one => one.game).sorted_by(game => (game.away, game.home)) == puzzle.results
 }

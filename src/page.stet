@@ -95,7 +95,7 @@ fn draw_key(edit sheet: Sheet, issue: Issue) {
   draw_restored_table(edit sheet, issue.clubs, issue.puzzle)
   draw_heading(edit sheet, "How to get there", "A number in brackets points to an earlier step.")
   names = issue.clubs.map(club => club.village)
-  columns.draw(edit sheet, story.tell(issue.key, names), names)
+  columns.draw(edit sheet, story.tell(issue.key, names, []), names)
 }
 
 fn draw_masthead(edit sheet: Sheet, words: Str, seed: Int) {

@@ -13,8 +13,12 @@ pub data Paragraph { topic: Text, reasoning: Text, settled: List<Settled> }
 // A match that a step settles. `citation` names the earlier steps that help.
 pub data Settled { game: Match, citation: Text }
 
-pub fn tell(steps: [Step], names: [Text]) -> List<Paragraph> {
-  var teller = Teller { names, known: Knowledge.blank(names.size) }
+// Each match is settled in one paragraph, unless it was given.
+pub fn tell(steps: [Step], names: [Text], given: [Match]) -> List<Paragraph> {
+  known = Knowledge.of(names.size, facts.results_of(given)) else panic("given results are true")
+  var teller = Teller { names, known }
+  for game in given { teller.settled_by[(game.home, game.away)] = :given }
+
   var paragraphs = List<Paragraph>()
   for at, step in steps { paragraphs.push(teller.paragraph(step, at + 1)) }
   paragraphs
@@ -26,8 +30,10 @@ type Teller {
   known: Knowledge,
   concluded_in: Map<Fact, Int> = Map(),
   outcomes: Map<(Team, Team), Fact> = Map(),
-  settled_in: Map<(Team, Team), Int> = Map(),
+  settled_by: Map<(Team, Team), Source> = Map(),
 }
+
+type Source = given | step(Int)
 
 fn pair(team: Team, opponent: Team) -> (Team, Team) { (min(team, opponent), max(team, opponent)) }
 
@@ -90,9 +96,9 @@ fn Teller.predicate(self, team: Team, stated: [Fact]) -> Text {
     if about.is_empty() { continue }
 
     // A score that's already known is easier to follow than the pieces that it was made from.
-    if @settled_in.get(pair(team, opponent)) is some(number)
+    if @settled_by.get(pair(team, opponent)) is some(source)
         and @score(team, opponent) is some(score) {
-      parts.push(about_score(score, name) + cite([number]))
+      parts.push(about_score(score, name) + source.citation())
       continue
     }
 
@@ -111,7 +117,8 @@ fn Teller.predicate(self, team: Team, stated: [Fact]) -> Text {
 
 // Says "didn't play" or "beat" in place of the facts that an earlier step has put together.
 fn Teller.match_points(self, team: Team, opponent: Team, about: [Fact]) -> List<Point> {
-  if @settled_in.get(pair(team, opponent)) is some(number) {
+  if @settled_by.get(pair(team, opponent)) is some(source) {
+    :step(number) = source else panic("only a played match is given")
     return [
       Point { quantity: share(team, opponent, :played), range: exactly(0), sources: [number] },
     ]
@@ -157,9 +164,9 @@ fn Teller.settle_matches(edit self, number: Int) -> List<Settled> {
   var settled = List<Settled>()
   for fixture in league.fixtures(@names.size) {
     Match { home, away, .. } = fixture
-    if @settled_in.has((home, away)) or @known.verdict(home, away) == :open { continue }
+    if @settled_by.has((home, away)) or @known.verdict(home, away) == :open { continue }
 
-    @settled_in[(home, away)] = number
+    @settled_by[(home, away)] = :step(number)
     settled.push(Settled {
       game: Match { home, away, score: @score(home, away) },
       citation: cite(@sources(number, known => known.verdict(home, away) != :open)),
@@ -174,7 +181,7 @@ fn Teller.settle_outcomes(edit self, number: Int) -> Text {
   var clauses = List<Text>()
   for fixture in league.fixtures(@names.size) {
     Match { home, away, .. } = fixture
-    if @outcomes.has((home, away)) or @settled_in.has((home, away)) { continue }
+    if @outcomes.has((home, away)) or @settled_by.has((home, away)) { continue }
     stat = @known.outcome(home, away) else continue
 
     sources = @sources(number, known => known.outcome(home, away) is not none)
@@ -197,6 +204,13 @@ fn Teller.sources(self, number: Int, is_known: fn(Knowledge) -> Bool) -> List<In
   used
     .map(fact => @concluded_in.get(fact) else panic("these facts were all concluded"))
     .filter(source => source != number)
+}
+
+fn Source.citation(self) -> Text {
+  match self {
+    :given => " (given)"
+    :step(number) => cite([number])
+  }
 }
 
 fn cite(sources: [Int]) -> Text {
