@@ -1,17 +1,37 @@
 // A damaged table with one solution, and the smudging that makes it.
 import random
-import ./league { Column, Match, column_total, is_round_robin, total }
+import ./key/chain { is_deducible, is_only_answer }
+import ./league { Column, Match, column_total, includes, is_round_robin, total }
 import ./search { find_rival, goal_limit, has_no_rival, is_limited, same_fixtures }
 import ./standings { Cell, Row, Table, fits }
 
-pub type Puzzle { pub readonly standings: Table, pub readonly results: List<Match> }
+// An invented season can be thrown away if it makes no puzzle, and a real one can't.
+pub type Origin = invented | real
+
+// `given` has the results that are written in the puzzle's grid.
+pub type Puzzle {
+  pub readonly origin: Origin,
+  pub readonly standings: Table,
+  pub readonly given: List<Match>,
+  pub readonly results: List<Match>,
+}
   claim is_round_robin(@results, @standings.rows.size)
-  claim fits(@standings.rows, @results) and has_no_rival(@standings.rows, @results)
+  claim fits(@standings.rows, @results) and includes(@results, @given)
+  claim is_only_answer(@results, @standings, @given)
   claim is_limited(@standings.rows, @results)
+  claim match @origin {
+    :invented => @given.is_empty()
+    :real => are_all_needed(@given, Table.of(@results, @standings.rows.size))
+  }
+
   // The smudging has gone as far as it can.
   claim every cell: Cell {
     if cell.team < @standings.rows.size and @standings.get(cell) is not none {
-      is_needed(@standings, cell, @results)
+      match @origin {
+        :invented => is_needed(@standings, cell, @results)
+        :real => not is_limited(@standings.smudged(cell).rows, @results)
+          or not is_deducible(@standings.smudged(cell), @given)
+      }
     }
   }
 
@@ -19,6 +39,13 @@ pub type Puzzle { pub readonly standings: Table, pub readonly results: List<Matc
 pub spec fn is_needed(standings: Table, cell: Cell, results: [Match]) -> Bool {
   rows = standings.smudged(cell).rows
   not is_limited(rows, results) or not has_no_rival(rows, results)
+}
+
+// Only played matches are given, and without any one of them even the whole table needs a guess.
+spec fn are_all_needed(given: [Match], whole: Table) -> Bool {
+  (every game in given {
+    game.score is not none and not is_deducible(whole, without(given, game))
+  }) and (given.is_empty() or not is_deducible(whole, []))
 }
 
 // A solver who stops at the readable totals misses no score, and finds that the goals balance.
@@ -62,7 +89,9 @@ pub fn Puzzle.restore(self, cell: Cell) -> Restored {
 pub fn Puzzle.of(results: [Match], team_count: Size, edit rng: random.Rng) -> Puzzle? {
   proved require is_round_robin(results, team_count)
   claim if result is some(puzzle) {
-    puzzle.results == results and puzzle.standings.rows.size == team_count
+    puzzle.origin == :invented
+      and puzzle.results == results
+      and puzzle.standings.rows.size == team_count
   }
 
   var standings = Table.of(results, team_count)
@@ -91,7 +120,48 @@ pub fn Puzzle.of(results: [Match], team_count: Size, edit rng: random.Rng) -> Pu
     }
   }
 
-  Puzzle { standings, results }
+  Puzzle { origin: :invented, standings, given: [], results }
+}
+
+// Any real season makes a puzzle, once enough of its results are given. Whatever the rules can
+// deduce is the only answer, so this needs no search, which would be slow with high scores.
+pub fn Puzzle.of_real(results: [Match], team_count: Size, edit rng: random.Rng) -> Puzzle {
+  proved require is_round_robin(results, team_count)
+  claim result.origin == :real and result.results == results
+  claim result.standings.rows.size == team_count
+
+  var standings = Table.of(results, team_count)
+  given = pick_given(results, standings, edit rng)
+  order = shuffled_cells(team_count, edit rng)
+  loop {
+    cell = order.first_where(cell => can_smudge(standings, cell, given, results)) else break
+    standings = standings.smudged(cell)
+  }
+
+  Puzzle { origin: :real, standings, given, results }
+}
+
+// Starts with every played match, and takes them away for as long as the rest are enough.
+fn pick_given(results: [Match], whole: Table, edit rng: random.Rng) -> List<Match> {
+  claim includes(results, result) and is_deducible(whole, result) and are_all_needed(result, whole)
+
+  if is_deducible(whole, []) { return [] }
+
+  var given = results.filter(game => game.score is not none)
+  if not is_deducible(whole, given) { panic("the games played show that the rest weren't") }
+  rng.shuffle(edit given)
+  loop {
+    spare = given.first_where(game => is_deducible(whole, without(given, game))) else return given
+    given = without(given, spare)
+  }
+}
+
+fn without(matches: [Match], game: Match) -> List<Match> { matches.filter(other => other != game) }
+
+fn can_smudge(standings: Table, cell: Cell, given: [Match], results: [Match]) -> Bool {
+  standings.get(cell) is not none
+    and limits_every_score(standings.smudged(cell).rows, results)
+    and is_deducible(standings.smudged(cell), given)
 }
 
 fn shuffled_cells(team_count: Size, edit rng: random.Rng) -> List<Cell> {

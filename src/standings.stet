@@ -72,7 +72,7 @@ pub fn Table.smudged(self, cell: Cell) -> Table {
     }
   }
 
-  var rows = @rows
+  var rows = copy @rows
   rows[cell.team].entries[Int(cell.column)] = none
   Table { rows }
 }

@@ -47,6 +47,15 @@ pub spec fn agrees(matches: [Match], standings: Table, given: [Match]) -> Bool {
     and includes(matches, given)
 }
 
+// No other results fit this table and these given results, however high their scores.
+pub spec fn is_only_answer(results: [Match], standings: Table, given: [Match]) -> Bool {
+  every other: [Match] {
+    if same_fixtures(other, results) and fits(standings.rows, other) and includes(other, given) {
+      other == results
+    }
+  }
+}
+
 pub spec fn solves(steps: [Step], standings: Table, given: [Match]) -> Bool {
   follows_from(steps, standings, given) and every results: [Match] {
     if agrees(results, standings, given) { ends_at(steps, standings.rows.size, given, results) }
@@ -68,6 +77,10 @@ fn follow_to_end(team_count: Size, clues: [Fact]) -> List<Finding>? {
 
 // Whether `deduce` would find a chain. This is much quicker, as it doesn't shorten one.
 pub fn is_deducible(standings: Table, given: [Match]) -> Bool {
+  claim every results: [Match] {
+    if result and agrees(results, standings, given) { is_only_answer(results, standings, given) }
+  }
+
   follow_to_end(standings.rows.size, clues_of(standings, given)) is not none
 }
 
