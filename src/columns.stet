@@ -1,7 +1,7 @@
 // Sets the key's paragraphs in two columns of about the same length.
 import ./key/story { Paragraph, Settled }
 import ./svg { Sheet, Style, green, left, right }
-import ./wrap
+import ./wrap { Measure }
 
 pub const font_size = 12
 const line_height = 16
@@ -51,16 +51,20 @@ fn draw_block(edit sheet: Sheet, x: Int, number: Int, block: [Line]) {
 }
 
 fn lines_of(paragraph: Paragraph, names: [Text]) -> List<Line> {
-  var lines: List<Line> = [Line { words: paragraph.topic, color: svg.black, is_bold: true }]
-  for words in wrap.lines(paragraph.reasoning, font_size, column_width - number_width) {
-    lines.push(Line { words, color: svg.black, is_bold: false })
-  }
-
+  var lines = wrapped(paragraph.topic, svg.black, is_bold: true)
+  lines += wrapped(paragraph.reasoning, svg.black, is_bold: false)
   for settled in paragraph.settled {
-    lines.push(Line { words: announcement(settled, names), color: green, is_bold: true })
+    lines += wrapped(announcement(settled, names), green, is_bold: true)
   }
 
   lines
+}
+
+fn wrapped(text: Str, color: Str, is_bold: Bool) -> List<Line> {
+  from color
+
+  measure = Measure { width: column_width - number_width, font_size, is_bold }
+  wrap.lines(text, measure).map(words => Line { words, color, is_bold })
 }
 
 fn announcement(settled: Settled, names: [Text]) -> Text {

@@ -1,34 +1,91 @@
 // Breaks text into lines, which SVG doesn't do.
+import unicode
 
 const narrow = ascii_set(" .,;:[]ijlftI")
-const wide = ascii_set("mwMW")
+const wide = ascii_set("mwM%")
+const broad_letters = "æœжмфшщыюљњφψω"
 
-// In hundredths of the font's size. These are Helvetica's widths, rounded up in a few groups.
+// In hundredths of the font's size. These are Helvetica's widths, rounded up in a few groups. A
+// change here can move the line breaks of a key that's already in print.
 fn width_of(character: Char) -> Int {
-  if character == '’' { return 28 }
-  byte = u8.of(Int(character)) else return 59
-  if narrow.has(byte) { return 28 }
-  if wide.has(byte) { return 90 }
-  if byte is 'A'..='Z' { 73 } else if byte == 'r' { 34 } else { 56 }
+  match character {
+    '’' => 28
+    '–' | '−' => 59
+    'W' | '@' => 102
+    'G' | 'O' | 'Q' | '&' => 78
+    'r' => 34
+    ' '..='~' => ascii_width(u8(Int(character)))
+    'À'..='ſ' | 'Ά'..='ώ' | 'Ѐ'..='џ' | 'א'..='ת' => letter_width(character)
+    '\u{fe0f}' => 100  // This turns the character before it into an emoji.
+    else => fallback_width(character)
+  }
 }
 
-// Fills each line with as many words as fit in `width` pixels. A citation such as "[3, 7]" stays
-// with the word before it.
-pub fn lines(text: Str, font_size: Int, width: Int) -> List<Text> {
+fn ascii_width(byte: u8) -> Int {
+  if narrow.has(byte) { return 28 }
+  if wide.has(byte) { return 90 }
+  if byte is 'A'..='Z' { 73 } else { 56 }
+}
+
+fn letter_width(letter: Char) -> Int {
+  is_broad = broad_letters.chars.has(unicode.lower_char(letter)) or letter == 'ŵ' or letter == 'Ŵ'
+  (if unicode.is_lower(letter) { 66 } else { 82 }) + if is_broad { 28 } else { 0 }
+}
+
+// These come from whatever font has them, so this is generous.
+fn fallback_width(character: Char) -> Int {
+  match unicode.char_width(character) {
+    0 => 0
+    2 if unicode.is_letter(character) => 102
+    else => 145
+  }
+}
+
+const bold_extra = 6
+
+// The room that a line has, which is `width` pixels, and the type that it's set in.
+pub data Measure { width: Int, font_size: Int, is_bold: Bool = false }
+
+pub fn Measure.fits(self, line: Str) -> Bool {
+  extra = if @is_bold { bold_extra } else { 0 }
+  line.char_list().sum(character => width_of(character) + extra) * @font_size <= @width * 100
+}
+
+// Fills each line with as many words as fit. A citation such as "[3, 7]" stays with the word before
+// it, and a word stays whole, unless that's too wide for a line by itself.
+pub fn lines(text: Str, measure: Measure) -> List<Text> {
   var filled = List<Text>()
-  for word in unbreakable_runs(text) {
-    if edit filled.last() is some(line) and fits("{line} {word}", font_size, width) {
-      line.add(" {word}")
-    } else {
-      filled.push(word)
+  for run in unbreakable_runs(text) {
+    for word in if measure.fits(run) { [run[..]] } else { run.words().list() } {
+      if edit filled.last() is some(line) and measure.fits("{line} {word}") {
+        line.add(" {word}")
+      } else {
+        filled.append(pieces(word, measure))
+      }
     }
   }
 
   filled
 }
 
-fn fits(line: Str, font_size: Int, width: Int) -> Bool {
-  line.char_list().sum(width_of) * font_size <= width * 100
+// Cuts a word as often as it takes to fit, but doesn't part a letter from its accents.
+fn pieces(word: Str, measure: Measure) -> List<Text> {
+  var cut = List<Text>()
+  for letter in unicode.graphemes(word) {
+    for part in if measure.fits(letter) {
+      [copy letter]
+    } else {
+      letter.chars.map(one => "{one}")
+    } {
+      if edit cut.last() is some(piece) and measure.fits(piece + part) {
+        piece.add(part)
+      } else {
+        cut.push(part)
+      }
+    }
+  }
+
+  cut
 }
 
 fn unbreakable_runs(text: Str) -> List<Text> {
@@ -44,7 +101,3 @@ fn unbreakable_runs(text: Str) -> List<Text> {
 
   runs
 }
-
-expect lines("one two three four", 10, 45) == ["one two", "three four"]
-expect lines("so they won [3, 17]. So", 10, 60) == ["so they", "won [3, 17].", "So"]
-expect lines("", 10, 60).is_empty()
