@@ -36,7 +36,7 @@ test "a number stands for the same puzzle in every build" {
     ),
   )
   printed = Issue(Request { seed: 12, team_count, played })
-  expect printed.clubs.map(club => club.village).join(" ") == villages
+  expect printed.clubs.map(club => club.short_name).join(" ") == villages
   expect printed.puzzle.results == matches_of(team_count, scores)
   expect printed.puzzle.standings == table_of(rows.split(',').list())
 }
@@ -51,6 +51,6 @@ test "every size of league, however far it has got, has a puzzle whose key gives
   expect puzzle.results.count(game => game.score is not none) == played
 
   settled =
-    story.tell(key, clubs.map(club => club.village), []).flat_map(paragraph => paragraph.settled)
+    story.tell(key, clubs.map(club => club.short_name), []).flat_map(paragraph => paragraph.settled)
   expect settled.map(one => one.game).sorted_by(game => (game.away, game.home)) == puzzle.results
 }

@@ -4,6 +4,7 @@ import ./columns
 import ./ink
 import ./issue { Issue }
 import ./key/story
+import ./label { Label, Room }
 import ./league { Column, Match, Score, points_for_win }
 import ./puzzle { Puzzle }
 import ./season { Club }
@@ -17,16 +18,35 @@ const legend =
 
 const name_width = 204
 
-// How large a table or a grid is drawn.
-data Scale { band_height: Int, heading_size: Int, row_height: Int, name_size: Int }
+const name_indent = 12
 
-// The puzzle has room to write in. The key is as small as its steps, to keep it on one sheet.
-const roomy = Scale { band_height: 28, heading_size: 14, row_height: 40, name_size: 16 }
+// How large a table or a grid is drawn. A band or a row grows to hold its words, up to any maximum.
+data Scale {
+  band_height: Int,
+  max_band_height: Int?,
+  heading_size: Int,
+  row_height: Int,
+  max_row_height: Int?,
+  name_size: Int,
+}
 
+// The puzzle has room to write in, but has to fit one sheet whatever the names are.
+const roomy = Scale {
+  band_height: 28,
+  max_band_height: 100,
+  heading_size: 14,
+  row_height: 40,
+  max_row_height: 40,
+  name_size: 16,
+}
+
+// The key is as small as its steps, to keep it on one sheet, and never smaller.
 const compact = Scale {
   band_height: 18,
+  max_band_height: none,
   heading_size: columns.font_size,
   row_height: 16,
+  max_row_height: none,
   name_size: columns.font_size,
 }
 
@@ -94,7 +114,7 @@ fn draw_key(edit sheet: Sheet, issue: Issue) {
   sheet.y += 10
   draw_restored_table(edit sheet, issue.clubs, issue.puzzle)
   draw_heading(edit sheet, "How to get there", "A number in brackets points to an earlier step.")
-  names = issue.clubs.map(club => club.village)
+  names = issue.clubs.map(club => club.short_name)
   columns.draw(edit sheet, story.tell(issue.key, names, []), names)
 }
 
@@ -117,51 +137,59 @@ fn draw_heading(edit sheet: Sheet, words: Str, note: Str) {
 // each.
 fn draw_band(edit sheet: Sheet, headings: [Text], scale: Scale) -> Int {
   step = (right - left - name_width) / headings.size
-  sheet.box(left, sheet.y, right - left, scale.band_height, green)
-  for at, heading in headings {
-    style = Style { size: scale.heading_size, color: white, anchor: :middle, is_bold: true }
-    write_in_row(edit sheet, center_of(at, step), scale.band_height, heading, style)
+  room = Room { width: step - 8, font_size: scale.heading_size, max_height: scale.max_band_height }
+  labels = label.fit(headings, room)
+  var height = scale.band_height
+  for heading in labels { height = max(height, heading.height() + 2) }
+
+  sheet.box(left, sheet.y, right - left, height, green)
+  for at, heading in labels {
+    heading.draw(edit sheet, center_of(at, step), height, white, :middle)
   }
 
-  sheet.y += scale.band_height
+  sheet.y += height
   step
 }
 
 fn center_of(column: Int, step: Int) -> Int { left + name_width + column * step + step / 2 }
 
-// Writes halfway down the row that starts at `sheet.y`. A capital is 3/4 as tall as its font's
-// size.
+// Writes halfway down the row that starts at `sheet.y`.
 fn write_in_row(edit sheet: Sheet, x: Int, height: Int, words: Str, style: Style) {
-  sheet.write(x, sheet.y + height / 2 + style.size * 3 / 8, words, style)
+  sheet.write(x, sheet.baseline(height, style.size), words, style)
 }
 
-fn start_row(edit sheet: Sheet, at: Int, club: Club, scale: Scale) {
-  if at % 2 == 1 {
-    sheet.box(left, sheet.y, right - left, scale.row_height, pale)
-  }
-
-  write_in_row(edit sheet, left + 12, scale.row_height, "{club.village} {club.ending}", Style {
-    size: scale.name_size,
-    is_bold: true,
+fn row_labels(clubs: [Club], scale: Scale) -> List<Label> {
+  label.fit(clubs.map(club => club.name), Room {
+    width: name_width - name_indent - 6,
+    font_size: scale.name_size,
+    max_height: scale.max_row_height,
   })
+}
+
+// Returns the row's height.
+fn start_row(edit sheet: Sheet, at: Int, name: Label, scale: Scale) -> Int {
+  height = max(scale.row_height, name.height())
+  if at % 2 == 1 { sheet.box(left, sheet.y, right - left, height, pale) }
+  name.draw(edit sheet, left + name_indent, height, svg.black, :start)
+  height
 }
 
 fn draw_table(edit sheet: Sheet, clubs: [Club], standings: Table, seed: Int) {
   var rng = random.stream(seed, 1)
   step = draw_band(edit sheet, Column.all.map(column => column.heading), roomy)
-  for team, row in standings.rows {
-    start_row(edit sheet, team, clubs[team], roomy)
+  for team, name in row_labels(clubs, roomy) {
+    height = start_row(edit sheet, team, name, roomy)
     for at, column in Column.all {
-      match row.get(column) {
+      match standings.get(Cell { team, column }) {
         some(entry) => sheet.write(center_of(at, step), sheet.y + 27, "{entry}", Style {
           size: 20,
           anchor: :middle,
         })
-        none => sheet.add(ink.smudge(center_of(at, step), sheet.y + roomy.row_height / 2, edit rng))
+        none => sheet.add(ink.smudge(center_of(at, step), sheet.y + height / 2, edit rng))
       }
     }
 
-    sheet.y += roomy.row_height
+    sheet.y += height
   }
 
   sheet.box(left, sheet.y, right - left, 1, green)
@@ -173,18 +201,18 @@ fn draw_table(edit sheet: Sheet, clubs: [Club], standings: Table, seed: Int) {
 fn draw_restored_table(edit sheet: Sheet, clubs: [Club], solved: Puzzle) {
   style = Style { size: columns.font_size, anchor: :middle }
   step = draw_band(edit sheet, Column.all.map(column => column.heading), compact)
-  for team, club in clubs {
-    start_row(edit sheet, team, club, compact)
+  for team, name in row_labels(clubs, compact) {
+    height = start_row(edit sheet, team, name, compact)
     for at, column in Column.all {
       entry = solved.restore(Cell { team, column })
 
       // Moving over by half an asterisk keeps the digits in line.
       (mark, nudge) = if entry.was_smudged { ("*", 2) } else { ("", 0) }
       x = center_of(at, step) + nudge
-      write_in_row(edit sheet, x, compact.row_height, "{entry.number}{mark}", style)
+      write_in_row(edit sheet, x, height, "{entry.number}{mark}", style)
     }
 
-    sheet.y += compact.row_height
+    sheet.y += height
   }
 
   sheet.box(left, sheet.y, right - left, 1, green)
@@ -196,18 +224,19 @@ fn draw_restored_table(edit sheet: Sheet, clubs: [Club], solved: Puzzle) {
 
 // A staircase with a place for each two teams, which is blank unless `answers` has their match.
 fn draw_grid(edit sheet: Sheet, clubs: [Club], scale: Scale, answers: [Match]) {
-  step = draw_band(edit sheet, clubs[1..].map(club => "v {club.village}"), scale)
+  step = draw_band(edit sheet, clubs[1..].map(club => "v {club.short_name}"), scale)
+  names = row_labels(clubs, scale)
   for home in 0..clubs.size - 1 {
-    start_row(edit sheet, home, clubs[home], scale)
+    height = start_row(edit sheet, home, names[home], scale)
     for away in home + 1..clubs.size {
       x = center_of(away - 1, step)
       match answers.first_where(game => game.home == home and game.away == away) {
-        some(game) => draw_answer(edit sheet, x, game.score)
+        some(game) => draw_answer(edit sheet, x, height, game.score)
         none => draw_blank(edit sheet, x)
       }
     }
 
-    sheet.y += scale.row_height
+    sheet.y += height
   }
 
   sheet.box(left, sheet.y, right - left, 1, green)
@@ -218,11 +247,11 @@ fn draw_blank(edit sheet: Sheet, x: Int) {
   sheet.write(x, sheet.y + 25, "–", Style { size: 16, color: gray, anchor: :middle })
 }
 
-fn draw_answer(edit sheet: Sheet, x: Int, score: Score?) {
+fn draw_answer(edit sheet: Sheet, x: Int, height: Int, score: Score?) {
   style = Style { size: columns.font_size, anchor: :middle }
   if score is some(goals) {
-    write_in_row(edit sheet, x, compact.row_height, "{goals.home} – {goals.away}", style)
+    write_in_row(edit sheet, x, height, "{goals.home} – {goals.away}", style)
   } else {
-    write_in_row(edit sheet, x, compact.row_height, "not played", Style { ..style, color: gray })
+    write_in_row(edit sheet, x, height, "not played", Style { ..style, color: gray })
   }
 }

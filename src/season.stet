@@ -18,7 +18,8 @@ const endings: List<Text> = [
   "Rovers", "United", "Town", "Athletic", "Wanderers", "Albion", "Rangers", "Swifts", "Old Boys",
 ]
 
-pub data Club { village: Text, ending: Text }
+// The short name is for the steps and the grids' headings.
+pub data Club { name: Text, short_name: Text }
 
 // The clubs are in alphabetical order, since a table in order of points would give hints.
 pub fn invent_clubs(team_count: TeamCount, edit rng: random.Rng) -> List<Club> {
@@ -27,7 +28,7 @@ pub fn invent_clubs(team_count: TeamCount, edit rng: random.Rng) -> List<Club> {
   var clubs = List<Club>()
   for team, ending in rng.sample(endings, team_count) {
     village = villages[team][rng.below(villages[team].size)]
-    clubs.push(Club { village, ending })
+    clubs.push(Club { name: "{village} {ending}", short_name: village })
   }
 
   clubs

@@ -1,8 +1,9 @@
 test "clubs have their own initials and endings" (team_count: TeamCount, seed: Int) {
   var rng = random.new(seed)
   clubs = invent_clubs(team_count, edit rng)
-  expect clubs.map(club => club.village[0]) == "ABCDE".bytes[..team_count]
-  expect Set.of(clubs.map(club => club.ending)).size == team_count
+  expect clubs.map(club => club.short_name[0]) == "ABCDE".bytes[..team_count]
+  expect Set.of(clubs.map(club => club.name.cut(' ').1.map(ending => copy ending))).size
+    == team_count
 }
 
 test "as many matches are played as were asked for" (team_count: TeamCount, seed: Int) {

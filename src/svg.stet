@@ -30,6 +30,12 @@ pub fn Sheet.write(edit self, x: Int, baseline: Int, words: Str, style: Style) {
     """)
 }
 
+// The baseline for words halfway down a row that starts at `y`. A capital is 3/4 as tall as its
+// font's size.
+pub fn Sheet.baseline(self, height: Int, font_size: Int) -> Int {
+  @y + height / 2 + font_size * 3 / 8
+}
+
 pub fn Sheet.box(
   edit self,
   x: Int,
