@@ -4,9 +4,14 @@ import ./key/chain { Step, ends_at, follows_from }
 import ./league { Match, played_count }
 import ./puzzle { Puzzle }
 import ./season { Club, TeamCount }
+import ./tournament { Tournament }
+
+pub data Request { seed: Int, season: Season }
+
+pub type Season = invented(Plan) | real(Tournament)
 
 // If `played` is none, the seed decides how far the season has got.
-pub data Request { seed: Int, team_count: TeamCount, played: Size? }
+pub data Plan { team_count: TeamCount, played: Size? }
   where played is none or played is some(n) and n <= season.match_count(team_count)
 
 pub type Issue {
@@ -15,16 +20,24 @@ pub type Issue {
   pub readonly puzzle: Puzzle,
   pub readonly key: List<Step>,
 }
-  claim @clubs.size == @request.team_count and @puzzle.standings.rows.size == @request.team_count
-  claim follows_from(@key, @puzzle.standings, [])
-  claim ends_at(@key, @puzzle.standings.rows.size, [], @puzzle.results)
-  claim match @request.played {
-    some(played) => played_count(@puzzle.results) == played
-    none => 3 * played_count(@puzzle.results) >= 2 * @puzzle.results.size
+  claim @clubs.size == @puzzle.standings.rows.size
+  claim follows_from(@key, @puzzle.standings, @puzzle.given)
+  claim ends_at(@key, @puzzle.standings.rows.size, @puzzle.given, @puzzle.results)
+  claim match @request.season {
+    :invented(plan) => keeps_to(plan, @puzzle)
+    :real(tournament) => @puzzle.origin == :real
+      and @puzzle.results == tournament.results
+      and @clubs == clubs_of(tournament)
   }
 
-// The liveliest of this many puzzles is the one that's printed.
-const shortlist_size = 8
+spec fn keeps_to(plan: Plan, puzzle: Puzzle) -> Bool {
+  puzzle.origin == :invented
+    and puzzle.standings.rows.size == plan.team_count
+    and match plan.played {
+      some(played) => played_count(puzzle.results) == played
+      none => 3 * played_count(puzzle.results) >= 2 * puzzle.results.size
+    }
+}
 
 pub fn Issue.new(request: Request) -> Issue uses nothing {
   claim result.request == request
@@ -34,24 +47,50 @@ pub fn Issue.new(request: Request) -> Issue uses nothing {
   claim never uses random.stream
 
   var rng = random.new(request.seed)
-  clubs = season.invent_clubs(request.team_count, edit rng)
-  played = request.played else season.pick_played(request.team_count, edit rng)
-  var best = invent(request.team_count, played, edit rng)
+  match request.season {
+    :invented(plan) => {
+      clubs = season.invent_clubs(plan.team_count, edit rng)
+      best = liveliest(plan, edit rng)
+      Issue { request, clubs, puzzle: best.puzzle, key: best.key }
+    }
+    :real(tournament) => {
+      puzzle = Puzzle.of_real(tournament.results, tournament.names.size, edit rng)
+      key = chain.deduce(puzzle.standings, puzzle.given)
+        else panic("it was smudged to need no guess")
+      Issue { request, clubs: clubs_of(tournament), puzzle, key }
+    }
+  }
+}
+
+// A real team's name is never shortened.
+fn clubs_of(tournament: Tournament) -> List<Club> {
+  tournament.names.map(name => Club { name, short_name: name })
+}
+
+// The liveliest of this many puzzles is the one that's printed.
+const shortlist_size = 8
+
+fn liveliest(plan: Plan, edit rng: random.Rng) -> Candidate {
+  claim keeps_to(plan, result.puzzle)
+  claim chain.solves(result.key, result.puzzle.standings, [])
+
+  played = plan.played else season.pick_played(plan.team_count, edit rng)
+  var best = invent(plan.team_count, played, edit rng)
   for _ in 1..shortlist_size {
-    other = invent(request.team_count, played, edit rng)
+    other = invent(plan.team_count, played, edit rng)
     if appeal(other.puzzle.results, other.key.size) > appeal(best.puzzle.results, best.key.size) {
       best = other
     }
   }
 
-  Issue { request, clubs, puzzle: best.puzzle, key: best.key }
+  best
 }
 
 data Candidate { puzzle: Puzzle, key: List<Step> }
 
 // Plays seasons until one makes a puzzle that can be solved without guessing.
 fn invent(team_count: TeamCount, played: Size, edit rng: random.Rng) -> Candidate {
-  claim result.puzzle.standings.rows.size == team_count
+  claim result.puzzle.origin == :invented and result.puzzle.standings.rows.size == team_count
   claim played_count(result.puzzle.results) == played
   claim chain.solves(result.key, result.puzzle.standings, [])
 

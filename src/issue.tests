@@ -10,7 +10,7 @@ test "the liveliest of eight puzzles is the one that's printed" {
   var rng = random.new(seed)
   _ = season.invent_clubs(3, edit rng)
   shortlist = List.filled_by(8, _ => invent(3, 3, edit rng))
-  printed = Issue(Request { seed, team_count: 3, played: 3 })
+  printed = Issue(Request { seed, season: :invented(Plan { team_count: 3, played: 3 }) })
   expect appeal(printed.puzzle.results, printed.key.size)
     == shortlist.map(one => appeal(one.puzzle.results, one.key.size)).max()
 }
@@ -35,7 +35,7 @@ test "a number stands for the same puzzle in every build" {
       "? ? ? ? ? 0 0, ? ? ? ? ? 3 ?, ? ? ? ? ? 1 2, ? ? ? ? 1 3 ?, ? ? ? ? ? 2 0",
     ),
   )
-  printed = Issue(Request { seed: 12, team_count, played })
+  printed = Issue(Request { seed: 12, season: :invented(Plan { team_count, played }) })
   expect printed.clubs.map(club => club.short_name).join(" ") == villages
   expect printed.puzzle.results == matches_of(team_count, scores)
   expect printed.puzzle.standings == table_of(rows.split(',').list())

@@ -1,5 +1,5 @@
 // These tests run the real main on a simulated machine.
-import server/scenarios { CommandResult, read_file, run_command }
+import server/scenarios { CommandResult, read_file, run_command, write_file }
 
 fn with_tool(scene: fn()) { scenarios.run(main, autostart: false, scene) }
 
@@ -173,5 +173,124 @@ test "a page that can't be saved is reported" with scenarios {
   with_tool(() => {
     result = run_command("--out missing/page.svg")
     expect result.exit_code == 1 and result.stderr.contains("no such file or folder")
+  })
+}
+
+const autumn_cup = """
+  # Autumn cup
+  Red Lion 4-4 Dog & Duck
+  the Crown 2–0 Red Lion
+
+  Red  Lion 3-0 Under 18s
+  Dog & Duck 0-0 Under 18s
+  Under 18s 0-1 the Crown
+
+  """
+
+const circle = "Oak 1-0 Elm\nElm 1-0 Ash\nAsh 1-0 Oak\n"
+
+fn page_from(results: Str, arguments: Str) -> Text {
+  write_file("r.txt", results)
+  expect run_command("--results r.txt {arguments} -o page.svg") == CommandResult {}
+  read_file("page.svg") else panic("no page was saved")
+}
+
+fn whole_rows(page_text: Str) -> List<Text> {
+  restored_rows(page_text).map(row => row.replace("*", ""))
+}
+
+test "our own results make a puzzle, with none given if the table is enough" with scenarios {
+  with_tool(() => {
+    page_text = page_from(autumn_cup, "--seed 1")
+    expect whole_rows(page_text) == [
+      "Dog &amp; Duck 2 0 2 0 4 4 2",
+      "Red Lion 3 1 1 1 7 6 4",
+      "the Crown 2 2 0 0 3 0 6",
+      "Under 18s 3 0 1 2 0 4 1",
+    ]
+    expect not page_text.contains("given") and page_text.count("→") == 6
+
+    key = page_from("Oak 2-1 Elm\nAsh v Oak\n", "--seed 3 --show key")
+    expect whole_rows(key) == ["Ash 0 0 0 0 0 0 0", "Elm 1 0 0 1 1 2 0", "Oak 1 1 0 0 2 1 3"]
+    expect not key.contains("given") and not key.contains("The results")
+  })
+}
+
+test "a given result is in the puzzle's grid, and is marked in the key" with scenarios {
+  with_tool(() => {
+    page_text = page_from(circle, "--seed 2")
+    expect whole_rows(page_text) == ["Ash", "Elm", "Oak"].map(name => "{name} 2 1 0 1 1 1 3")
+
+    (above, some(below)) = page_text.cut_text("Fold here") else panic("the page has no fold")
+    [score] = words_on(above).filter(word => word.contains(" – ")) else panic("one is given")
+    expect above.contains("One result is given")
+    expect words_on(below).filter(word => word.contains(" – ") and word.contains("given"))
+      == ["{score} (given)"]
+    expect words_on(below).join(" ").contains("(given). So") and below.count("→") == 2
+  })
+}
+
+const big_league = """
+  Wolverhampton Grammar XI 20-0 Café Zürich
+  Wolverhampton Grammar XI 3-3 Marsh Lane A
+  Wolverhampton Grammar XI 5-2 Marsh Lane B
+  Wolverhampton Grammar XI 1-4 St Mary's
+  Café Zürich 2-6 Marsh Lane A
+  Café Zürich 4-3 Marsh Lane B
+  Café Zürich 2-2 St Mary's
+  Marsh Lane A 7-1 Marsh Lane B
+  Marsh Lane A 2-3 St Mary's
+  Marsh Lane B 5-4 St Mary's
+
+  """
+
+test "five teams with long names and high scores make a puzzle that fits A4" with scenarios {
+  with_tool(() => {
+    page_text = page_from(big_league, "--seed 4")
+    expect whole_rows(page_text)[0] == "Café Zürich 4 1 1 2 8 31 4"
+    expect page_text.contains("results are given")
+    expect height_of(page_from(big_league, "--seed 4 --show puzzle")) <= 1123
+  })
+}
+
+test "a page depends on the matches and the number, and not on how they're listed" with scenarios {
+  with_tool(() => {
+    first = page_from("Oak 2-1 Elm\nElm 0-3 Ash\n", "--seed 5")
+    expect page_from("Oak v Ash\r\nAsh 3–0 Elm\r\nElm 1-2 Oak", "--seed 5") == first
+    expect restored_rows(page_from("Oak 2-1 Elm\nElm 0-3 Ash\n", "--seed 6"))
+      != restored_rows(first)
+  })
+}
+
+test "a bad or unreadable results file makes no page" with scenarios {
+  (results, message) = each(
+    (some("Oak 1-0 Elm\n\nAsh 2-2 Oak\nElm 3-1 Oak\n"), "line 4: these two teams are already"),
+    (some("Oak 1-0 Elm\nAsh 21-0 Oak\n"), "line 2: a side scores from 0 to 20"),
+    (some("Oak 1-0 Elm\nAsh 2-0 Elm\nAsh 1-1 oak\n"), "line 3: two names differ only in case"),
+    (some("Oak 1-0 Elm\n"), "--results: there have to be at least 3 teams"),
+    (none, "no such file"),
+  )
+  arguments = each("", "-o page.svg")
+  with_tool(() => {
+    if results is some(text) { write_file("r.txt", text) }
+    result = run_command("--results r.txt {arguments}")
+    expect result.exit_code == 1 and result.stdout == "" and result.stderr.contains(message)
+    expect read_file("page.svg") is none
+  })
+}
+
+test "options that don't go with --results are refused" with scenarios {
+  (arguments, message) = each(
+    ("--teams 4", "--teams"),
+    ("--teams 3", "--teams"),
+    ("--played 3", "--played"),
+    ("--show key", "--seed"),
+    ("-o ./r.txt", "would replace"),
+  )
+  with_tool(() => {
+    write_file("r.txt", circle)
+    result = run_command("--results r.txt {arguments}")
+    expect result.exit_code == 2 and result.stdout == "" and result.stderr.contains(message)
+    expect read_file("r.txt") == circle
   })
 }

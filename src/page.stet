@@ -5,7 +5,7 @@ import ./ink
 import ./issue { Issue }
 import ./key/story
 import ./label { Label, Room }
-import ./league { Column, Match, Score, points_for_win }
+import ./league { Column, Match, Score, Team, points_for_win }
 import ./puzzle { Puzzle }
 import ./season { Club }
 import ./standings { Cell, Table }
@@ -53,8 +53,10 @@ const compact = Scale {
 pub type Parts = both | puzzle | key
 
 pub fn draw(issue: Issue, parts: Parts) -> Text {
-  // The puzzle's half is drawn from the smudged table.
-  claim before draw_puzzle(_, _, shown, _) { shown == issue.puzzle.standings }
+  // The puzzle's half is drawn from the smudged table and the given results.
+  claim before draw_puzzle(_, _, shown, given, _) {
+    shown == issue.puzzle.standings and given == issue.puzzle.given
+  }
 
   // An entry is only restored for this puzzle's key, and on a whole page only after the fold.
   claim before Puzzle.restore(solved, _) {
@@ -64,7 +66,13 @@ pub fn draw(issue: Issue, parts: Parts) -> Text {
   var sheet = Sheet.new()
   sheet.y = 44
   if parts != :key {
-    draw_puzzle(edit sheet, issue.clubs, issue.puzzle.standings, issue.request.seed)
+    draw_puzzle(
+      edit sheet,
+      issue.clubs,
+      issue.puzzle.standings,
+      issue.puzzle.given,
+      issue.request.seed,
+    )
   }
 
   if parts == :both { draw_fold(edit sheet) }
@@ -73,14 +81,10 @@ pub fn draw(issue: Issue, parts: Parts) -> Text {
   sheet.document(title)
 }
 
-// This isn't given the results, so it can't give them away.
-fn draw_puzzle(edit sheet: Sheet, clubs: [Club], standings: Table, seed: Int) {
+// This isn't told the other results, so it can't give them away.
+fn draw_puzzle(edit sheet: Sheet, clubs: [Club], standings: Table, given: [Match], seed: Int) {
   draw_masthead(edit sheet, title, seed)
-  for line in [
-    "Ink has been spilled on the league table, and the fixture book is lost. The season may not be over: no two",
-    "teams meet more than once, and some may not have met yet. A win earns {points_for_win} points and a draw earns 1.",
-    "Which matches have been played, and what was the score of each? There is only one answer.",
-  ] {
+  for line in introduction(given.size) {
     sheet.y += 21
     sheet.write(left, sheet.y, line, Style { size: 14 })
   }
@@ -92,7 +96,21 @@ fn draw_puzzle(edit sheet: Sheet, clubs: [Club], standings: Table, seed: Int) {
     "The results",
     "Put the goals of the team on the left first. Cross out any match that hasn’t been played.",
   )
-  draw_grid(edit sheet, clubs, roomy, answers: [])
+  draw_grid(edit sheet, clubs, roomy, given, answers: [])
+}
+
+fn introduction(given_count: Size) -> List<Text> {
+  rules: List<Text> = [
+    "Ink has been spilled on the league table, and the fixture book is lost. The season may not be over: no two",
+    "teams meet more than once, and some may not have met yet. A win earns {points_for_win} points and a draw earns 1.",
+    "Which matches have been played, and what was the score of each? There is only one answer.",
+  ]
+
+  match given_count {
+    0 => rules
+    1 => rules + ["One result is given: its score is already written in the grid."]
+    else => rules + ["Some results are given: their scores are already written in the grid."]
+  }
 }
 
 fn draw_fold(edit sheet: Sheet) {
@@ -110,12 +128,12 @@ fn draw_fold(edit sheet: Sheet) {
 fn draw_key(edit sheet: Sheet, issue: Issue) {
   draw_masthead(edit sheet, "The Key", issue.request.seed)
   sheet.y += 8
-  draw_grid(edit sheet, issue.clubs, compact, issue.puzzle.results)
+  draw_grid(edit sheet, issue.clubs, compact, issue.puzzle.given, issue.puzzle.results)
   sheet.y += 10
   draw_restored_table(edit sheet, issue.clubs, issue.puzzle)
   draw_heading(edit sheet, "How to get there", "A number in brackets points to an earlier step.")
   names = issue.clubs.map(club => club.short_name)
-  columns.draw(edit sheet, story.tell(issue.key, names, []), names)
+  columns.draw(edit sheet, story.tell(issue.key, names, issue.puzzle.given), names)
 }
 
 fn draw_masthead(edit sheet: Sheet, words: Str, seed: Int) {
@@ -222,17 +240,19 @@ fn draw_restored_table(edit sheet: Sheet, clubs: [Club], solved: Puzzle) {
   sheet.write(right, sheet.y + 15, legend, Style { ..style, color: gray, anchor: :end })
 }
 
-// A staircase with a place for each two teams, which is blank unless `answers` has their match.
-fn draw_grid(edit sheet: Sheet, clubs: [Club], scale: Scale, answers: [Match]) {
+// A staircase with a place for each two teams, which is blank unless `given` or `answers` has their
+// match.
+fn draw_grid(edit sheet: Sheet, clubs: [Club], scale: Scale, given: [Match], answers: [Match]) {
   step = draw_band(edit sheet, clubs[1..].map(club => "v {club.short_name}"), scale)
   names = row_labels(clubs, scale)
   for home in 0..clubs.size - 1 {
     height = start_row(edit sheet, home, names[home], scale)
     for away in home + 1..clubs.size {
       x = center_of(away - 1, step)
-      match answers.first_where(game => game.home == home and game.away == away) {
-        some(game) => draw_answer(edit sheet, x, height, game.score)
-        none => draw_blank(edit sheet, x)
+      match (meeting(home, away, given), meeting(home, away, answers)) {
+        (_, some(game)) => draw_answer(edit sheet, x, height, game.score, given.has(game))
+        (some(game), none) => draw_given(edit sheet, x, height, game.score)
+        (none, none) => draw_blank(edit sheet, x)
       }
     }
 
@@ -242,16 +262,29 @@ fn draw_grid(edit sheet: Sheet, clubs: [Club], scale: Scale, answers: [Match]) {
   sheet.box(left, sheet.y, right - left, 1, green)
 }
 
+fn meeting(home: Team, away: Team, matches: [Match]) -> Match? {
+  matches.first_where(game => game.home == home and game.away == away)
+}
+
 fn draw_blank(edit sheet: Sheet, x: Int) {
   for box_left in [x - 37, x + 9] { sheet.box(box_left, sheet.y + 6, 28, 28, white, gray) }
   sheet.write(x, sheet.y + 25, "–", Style { size: 16, color: gray, anchor: :middle })
 }
 
-fn draw_answer(edit sheet: Sheet, x: Int, height: Int, score: Score?) {
-  style = Style { size: columns.font_size, anchor: :middle }
-  if score is some(goals) {
-    write_in_row(edit sheet, x, height, "{goals.home} – {goals.away}", style)
-  } else {
-    write_in_row(edit sheet, x, height, "not played", Style { ..style, color: gray })
-  }
+fn draw_given(edit sheet: Sheet, x: Int, height: Int, score: Score?) {
+  write_in_row(edit sheet, x, height, result_text(score), Style { size: 20, anchor: :middle })
+}
+
+fn draw_answer(edit sheet: Sheet, x: Int, height: Int, score: Score?, is_given: Bool) {
+  mark = if is_given { " (given)" } else { "" }
+  write_in_row(edit sheet, x, height, result_text(score) + mark, Style {
+    size: columns.font_size,
+    color: if score is none { gray } else { svg.black },
+    anchor: :middle,
+    is_bold: is_given,
+  })
+}
+
+fn result_text(score: Score?) -> Text {
+  if score is some(goals) { "{goals.home} – {goals.away}" } else { "not played" }
 }

@@ -30,7 +30,7 @@ pub table Problem | message: LogLine {
 // `line` counts from 1, and is none if no one line is at fault.
 pub data BadFile { line: Int?, problem: Problem }
 
-BadFile is Shown {
+pub BadFile is Shown {
   fn text(self) -> LogLine {
     if @line is some(line) { "line {line}: {@problem.message}" } else { @problem.message }
   }
