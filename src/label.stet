@@ -23,10 +23,10 @@ pub fn fit(texts: [Text], room: Room) -> List<Label> {
 
   for font_size in reverse 1..room.font_size + 1 {
     measure = Measure { width: room.width, font_size, is_bold: true }
-    cuts_a_word = texts.any(text => not text.words().all(word => measure.fits(word)))
-    if cuts_a_word and font_size > columns.font_size { continue }
-
     labels = texts.map(text => Label { lines: wrap.lines(text, measure), font_size })
+    is_cramped = labels.any(label => label.lines.size > 2)
+      or texts.any(text => not text.words().all(word => measure.fits(word)))
+    if is_cramped and font_size > columns.font_size { continue }
     if labels.all(label => label.height() <= (room.max_height else label.height())) {
       return labels
     }

@@ -11,7 +11,8 @@ fn width_of(character: Char) -> Int {
   match character {
     '’' => 28
     '–' | '−' => 59
-    'W' | '@' => 102
+    'W' => 95
+    '@' => 102
     'G' | 'O' | 'Q' | '&' => 78
     'r' => 34
     ' '..='~' => ascii_width(u8(Int(character)))
