@@ -253,6 +253,14 @@ test "five teams with long names and high scores make a puzzle that fits A4" wit
   })
 }
 
+test "a name that's written from right to left can't turn a score round" with scenarios {
+  with_tool(() => {
+    page_text = page_from("הפועל 4-1 مصر\nمصر v Café", "--seed 1")
+    expect page_text.contains("→ הפועל\u{200e} 4–1 مصر\u{200e}")
+    expect page_text.contains(">הפועל<") and not page_text.contains("Café\u{200e}")
+  })
+}
+
 test "a page depends on the matches and the number, and not on how they're listed" with scenarios {
   with_tool(() => {
     first = page_from("Oak 2-1 Elm\nElm 0-3 Ash\n", "--seed 5")

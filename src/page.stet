@@ -132,7 +132,7 @@ fn draw_key(edit sheet: Sheet, issue: Issue) {
   sheet.y += 10
   draw_restored_table(edit sheet, issue.clubs, issue.puzzle)
   draw_heading(edit sheet, "How to get there", "A number in brackets points to an earlier step.")
-  names = issue.clubs.map(club => club.short_name)
+  names = issue.clubs.map(club => svg.in_sentence(club.short_name))
   columns.draw(edit sheet, story.tell(issue.key, names, issue.puzzle.given), names)
 }
 
