@@ -4,6 +4,6 @@ stet 55 sha384:26ddffcae810c9e652173bd82c143449b901fbec22662ef3d37be99e9c436ea6b
 limits src/main.stet
   may read $--results
   may edit $--out
-  // A number has to stand for the same puzzle later, and only these give the same results in every
-  // release. A smudge's shape may change.
-  only src/ink may use random except random.new, random.stream, random.Rng.below, random.Rng.float, random.Rng.sample, random.Rng.shuffle
+  // A number has to stand for the same page later, and only these give the same results in every
+  // release.
+  nobody may use random except random.new, random.stream, random.Rng.below, random.Rng.float, random.Rng.sample, random.Rng.shuffle

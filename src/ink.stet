@@ -9,11 +9,11 @@ fn Point.text(self) -> Text { "{@x.to_fixed(1)} {@y.to_fixed(1)}" }
 
 // A blot about the size of a number, with a pale smear and a few drops, centered on (x, y).
 pub fn smudge(x: Int, y: Int, edit rng: random.Rng) -> Html {
-  tilt = rng.between(-22, 12)
-  smear = outline(Point { x: F64(rng.between(-5, 5)), y: 0.0 }, 23.0, 10.0, 0.18, edit rng)
+  tilt = between(-22, 12, edit rng)
+  smear = outline(Point { x: F64(between(-5, 5, edit rng)), y: 0.0 }, 23.0, 10.0, 0.18, edit rng)
   halo = outline(Point { x: 0.0, y: 0.0 }, 15.5, 12.0, 0.25, edit rng)
   var blot = outline(Point { x: 0.0, y: 0.0 }, 11.5, 9.5, 0.4, edit rng)
-  for _ in 0..rng.between(1, 3) {
+  for _ in 0..between(1, 3, edit rng) {
     angle = tau * rng.float()
     radius = 0.9 + 1.3 * rng.float()
     blot += outline(
@@ -30,6 +30,9 @@ pub fn smudge(x: Int, y: Int, edit rng: random.Rng) -> Html {
 
     """
 }
+
+// The library's own `between` may give other numbers in a later release.
+fn between(low: Int, high: Int, edit rng: random.Rng) -> Int { low + rng.below(high - low + 1) }
 
 const corners = 13
 
