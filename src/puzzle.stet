@@ -134,6 +134,9 @@ pub fn Puzzle.of_real(results: [Match], team_count: Size, edit rng: random.Rng) 
   given = pick_given(results, standings, edit rng)
   order = shuffled_cells(team_count, edit rng)
   loop {
+    invariant standings.rows.size == team_count and fits(standings.rows, results)
+    invariant is_limited(standings.rows, results) and is_deducible(standings, given)
+
     cell = order.first_where(cell => can_smudge(standings, cell, given, results)) else break
     standings = standings.smudged(cell)
   }
@@ -148,9 +151,15 @@ fn pick_given(results: [Match], whole: Table, edit rng: random.Rng) -> List<Matc
   if is_deducible(whole, []) { return [] }
 
   var given = results.filter(game => game.score is not none)
-  if not is_deducible(whole, given) { panic("the games played show that the rest weren't") }
   rng.shuffle(edit given)
+  if not is_deducible(whole, given) {
+    panic("with every score given, P shows that the rest are unplayed")
+  }
+
   loop {
+    invariant includes(results, given) and is_deducible(whole, given)
+    invariant every game in given { game.score is not none }
+
     spare = given.first_where(game => is_deducible(whole, without(given, game))) else return given
     given = without(given, spare)
   }
@@ -159,6 +168,8 @@ fn pick_given(results: [Match], whole: Table, edit rng: random.Rng) -> List<Matc
 fn without(matches: [Match], game: Match) -> List<Match> { matches.filter(other => other != game) }
 
 fn can_smudge(standings: Table, cell: Cell, given: [Match], results: [Match]) -> Bool {
+  proved require is_round_robin(results, standings.rows.size)
+
   standings.get(cell) is not none
     and limits_every_score(standings.smudged(cell).rows, results)
     and is_deducible(standings.smudged(cell), given)

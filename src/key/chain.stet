@@ -64,11 +64,28 @@ pub spec fn solves(steps: [Step], standings: Table, given: [Match]) -> Bool {
 
 // All that a reader starts from.
 fn clues_of(standings: Table, given: [Match]) -> List<Fact> {
+  claim every fact in result { is_entry(fact, standings) or is_result(fact, given) }
+  claim every matches: [Match] {
+    if agrees(matches, standings, given) { all_hold(result, standings.rows.size, matches) }
+  }
+
   facts.entries_of(standings) + facts.results_of(given)
 }
 
 // All that the rules find, if that settles every match.
 fn follow_to_end(team_count: Size, clues: [Fact]) -> List<Finding>? {
+  claim every one: [Match] {
+    every other: [Match] {
+      if result is not none
+          and is_round_robin(one, team_count)
+          and same_fixtures(other, one)
+          and all_hold(clues, team_count, one)
+          and all_hold(clues, team_count, other) {
+        other == one
+      }
+    }
+  }
+
   var known = try Knowledge.of(team_count, clues)
   findings = rules.follow(edit known)
   if findings.any(finding => finding.is_contradiction()) or not is_solved(known) { return none }

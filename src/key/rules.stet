@@ -243,11 +243,24 @@ pub fn Finding.is_contradiction(self) -> Bool { @facts.is_empty() }
 
 // Applies the rules until nothing new follows, or one of them finds a contradiction.
 pub fn follow(edit known: Knowledge) -> List<Finding> {
+  claim known.team_count == old known.team_count
+  claim every matches: [Match] {
+    if (old known).allows(matches) { known.allows(matches) }
+  }
+
   rules = all_rules(known.team_count)
   var findings = List<Finding>()
   loop {
+    invariant every matches: [Match] {
+      if (old known).allows(matches) { known.allows(matches) }
+    }
+
     before = findings.size
     for rule in rules {
+      invariant every matches: [Match] {
+        if (old known).allows(matches) { known.allows(matches) }
+      }
+
       facts = rule.apply(edit known) else return findings + [Finding { rule, facts: [] }]
       if not facts.is_empty() { findings.push(Finding { rule, facts }) }
     }
