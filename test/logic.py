@@ -11,9 +11,15 @@ import operator
 from scoring import A, D, F, GD, L, P, W, earned
 from sentences import Fact, read_step
 
-# The search stops here, which is well above the six goals that the program lets a team score.
-MOST_GOALS = 15
-SCORES = [None, *itertools.product(range(MOST_GOALS + 1), repeat=2)]
+# The search stops here, which is well above the six goals that an invented team can score.
+SCORES = [None, *itertools.product(range(15 + 1), repeat=2)]
+
+
+def try_scores_up_to(most_goals):
+    if SCORES[-1] != (most_goals, most_goals):
+        SCORES[1:] = itertools.product(range(most_goals + 1), repeat=2)
+        possible_shares.cache_clear()
+
 
 # What each law adds up over the teams, and what it says of that sum.
 LAWS = {
@@ -111,17 +117,23 @@ def check_topic(step, names):
         assert what == "row" or fact.opponent is not None or fact.column == TOPICS[what], step.topic
 
 
-def check_steps(steps, table, names):
+def check_steps(steps, table, names, given={}):
     team_count = len(table)
-    given = [Fact(team, None, column, n, n)
-             for team, row in enumerate(table) for column, n in enumerate(row) if n is not None]
+    entries = [Fact(team, None, column, n, n)
+               for team, row in enumerate(table) for column, n in enumerate(row) if n is not None]
+    views = given | {(away, home): score[::-1] for (home, away), score in given.items()}
+    results = [Fact(*pair, column, n, n) for pair, score in views.items() for column, n in enumerate(earned(score))]
     for step in steps:
         check_topic(step, names)
         for phrase in step.premises:
-            if phrase.cited:
+            if phrase.text.endswith("(given)"):
+                assert all(fact in results for fact in phrase.facts), f"not given: {phrase.text}"
+            elif phrase.cited:
                 check_citation(phrase, steps, team_count)
             else:
-                assert all(fact in given for fact in phrase.facts), f"not in the table: {phrase.text}"
+                assert all(fact in entries for fact in phrase.facts), f"not in the table: {phrase.text}"
+        for phrase in step.conclusions + step.outcomes + step.results:
+            assert "(given)" not in phrase.text
         for phrase in step.conclusions:
             assert not phrase.cited and all(
                 follows(fact, facts_of(step.premises), team_count, step.law) for fact in phrase.facts
@@ -142,7 +154,8 @@ Birch’s wins|Birch won no games [4]. So they didn’t beat Combe."""
     for sound, unsound in [
         ("", ""), ("[1, 2]", "[1]"), ("[1, 2]", "[2]"), (" [1, 2]", ""), ("[4]", "[3]"),
         ("[4]", "[1, 4]"), (" [4]", ""), ("So they played Birch and Combe", "So they drew with Birch"),
-        ("didn’t beat", "didn’t play"), ("So they won no", "So they won at most 1"),
+        ("[4]", "(given)"), ("didn’t beat", "didn’t play"),
+        ("So they won no", "So they won at most 1"),
     ]:
         lines = key.replace(sound, unsound).splitlines()
         steps = [read_step(line.split("|"), names) for line in lines]

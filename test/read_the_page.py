@@ -50,7 +50,7 @@ def is_in_reach(row, games):
     return False
 
 
-def solutions(table, pairs):
+def solutions(table, pairs, given={}):
     """Yields each way to score these pairs, as a dictionary that has both teams' views."""
     if not pairs:
         yield {}
@@ -58,7 +58,7 @@ def solutions(table, pairs):
     (home, away), *later = pairs
     games_left = {team: sum(team in pair for pair in later) for team in (home, away)}
     goals = [range(goal_limit(table, *pair) + 1) for pair in ((home, away), (away, home))]
-    for score in [None, *itertools.product(*goals)]:
+    for score in [given[home, away]] if (home, away) in given else [None, *itertools.product(*goals)]:
         views = {(home, away): score, (away, home): score and score[::-1]}
         rest = list(table)
         for (team, _), view in views.items():
@@ -66,7 +66,7 @@ def solutions(table, pairs):
             if not is_in_reach(rest[team], games_left[team]):
                 break
         else:
-            for others in solutions(rest, later):
+            for others in solutions(rest, later, given):
                 yield {**views, **others}
 
 
@@ -108,14 +108,15 @@ def check_restored_table(lines, clubs, table, results):
                                       for total, printed in zip(totals, table[team])]
 
 
-def check_key(lines, seed, clubs, table, results):
+def check_key(lines, seed, clubs, table, results, given):
     names = [club.split()[0] for club in clubs]
     pairs = list(itertools.combinations(range(len(names)), 2))
     (masthead, *tables), (_heading, *columns) = split_at(lines, "How to get there")
     grid, restored = split_at(tables, "P")
     assert words_of(masthead) == ["The Key", f"No. {seed}"]
     for pair, words in read_grid(grid, clubs).items():
-        assert words == ["%d – %d" % results[pair] if results[pair] else "not played"]
+        mark = " (given)" if pair in given else ""
+        assert words == [("%d – %d" % results[pair] if results[pair] else "not played") + mark]
     check_restored_table(restored, clubs, table, results)
     assert min(font_sizes(tables)) >= max(font_sizes(columns))
 
@@ -126,8 +127,9 @@ def check_key(lines, seed, clubs, table, results):
             assert all(1 <= earlier < number for earlier in phrase.cited), (number, phrase.text)
 
     announced = [result.facts[0] for step in steps for result in step.results]
-    assert sorted((fact.team, fact.opponent) for fact in announced) == pairs
-    check_steps(steps, table, names)
+    assert sorted((fact.team, fact.opponent) for fact in announced) == [
+        pair for pair in pairs if pair not in given]
+    check_steps(steps, table, names, given)
 
 
 # The solver above takes these for granted, and anything more could be a hint.
@@ -135,27 +137,30 @@ INSTRUCTIONS = (
     "Ink has been spilled on the league table, and the fixture book is lost. The season may not be"
     " over: no two teams meet more than once, and some may not have met yet. A win earns 3 points"
     " and a draw earns 1. Which matches have been played, and what was the score of each? There is"
-    " only one answer. The table The teams are in alphabetical order."
+    " only one answer. {given} The table The teams are in alphabetical order."
     f" {LEGEND}"
     " The results Put the goals of the team on the left first. Cross out any match that hasn’t been"
     " played.")
+GIVEN = ["", "One result is given: its score is already written in the grid.",
+         "Some results are given: their scores are already written in the grid."]
 
 
 def read_puzzle(lines, seed):
-    """Returns the clubs and their table, and checks that the puzzle shows nothing else."""
+    """Returns the clubs, their table and the given scores, and checks that the puzzle shows nothing else."""
     (masthead, *introduction), (table_heading, *rest) = split_at(lines, "The table")
     (*table, legend), (grid_heading, *grid) = split_at(rest, "The results")
     assert words_of(masthead) == ["Recover the Match Scores", f"No. {seed}"]
     prose = [mark.text for line in (*introduction, table_heading, legend, grid_heading) for mark in line]
-    assert " ".join(prose).split() == INSTRUCTIONS.split()
 
     rows = read_cells(table)
     clubs = list(rows)
     assert clubs == sorted(clubs) and all(re.fullmatch("[A-Za-z ]+", club) for club in clubs)
     assert all(list(row) == HEADINGS for row in rows.values())
-    assert all(words == [BOX, "–", BOX] for words in read_grid(grid, clubs).values())
+    given = {pair: tuple(map(int, re.fullmatch(r"(\d+) – (\d+)", *words).groups()))
+             for pair, words in read_grid(grid, clubs).items() if words != [BOX, "–", BOX]}
+    assert " ".join(prose).split() == INSTRUCTIONS.format(given=GIVEN[min(len(given), 2)]).split()
     return clubs, [[None if word == SMUDGE else int(word) for [word] in row.values()]
-                   for row in rows.values()]
+                   for row in rows.values()], given
 
 
 def read_halves(arguments, is_apart):
@@ -173,8 +178,8 @@ def check_page(team_count, seed, played=None, is_apart=False):
     if played is not None:
         arguments += ["--played", str(played)]
     puzzle, key = read_halves(arguments, is_apart)
-    clubs, table = read_puzzle(puzzle, seed)
-    assert len(clubs) == team_count
+    clubs, table, given = read_puzzle(puzzle, seed)
+    assert len(clubs) == team_count and not given
 
     assert is_limited(table)
     [results] = first_two(table)
@@ -188,14 +193,16 @@ def check_page(team_count, seed, played=None, is_apart=False):
         smudged[team][column] = None
         assert smudged == table or not is_limited(smudged) or len(first_two(smudged)) == 2
 
-    check_key(key, seed, clubs, table, results)
+    check_key(key, seed, clubs, table, results, given)
 
 
 def checksum_of_puzzles(count, *arguments):
     """Sums up the clubs and tables of so many puzzles. How they're drawn makes no difference."""
     seeds = [6661 * at for at in range(count)]
     pages = [read_page(*arguments, "--seed", str(seed), "--show", "puzzle") for seed in seeds]
-    return zlib.crc32(json.dumps(list(map(read_puzzle, pages, seeds))).encode())
+    puzzles = list(map(read_puzzle, pages, seeds))
+    assert not any(given for _, _, given in puzzles)
+    return zlib.crc32(json.dumps([puzzle[:2] for puzzle in puzzles]).encode())
 
 
 def check_numbers_in_print():
@@ -210,21 +217,22 @@ def check_numbers_in_print():
     assert checksum_of_puzzles(10, "--teams", "5") == 0xd21f0fb0
 
 
-check_the_checker()
-check_numbers_in_print()
-for seed in range(int(sys.argv[1]) if len(sys.argv) > 1 else 20):
-    check_page(3, seed)
-    check_page(4, seed)
-    if seed % 10 == 0:
-        check_page(5, seed)
-    if seed % 4 == 3:
-        check_page(3, 1000 + seed, is_apart=True)
-        check_page(4, 1000 + seed, is_apart=True)
-for team_count in (3, 4):
-    for played in range(team_count * (team_count - 1) // 2 + 1):
-        check_page(team_count, 2000 + played, played)
-check_page(5, 2, played=4, is_apart=True)
-check_page(5, 1, played=10)
-check_page(5, 1, played=0)
-check_page(5, 40, played=2)  # This has the longest name, Dunmow Wanderers.
-check_page(4, -2**63)  # This is the longest number that the masthead has to hold.
+if __name__ == "__main__":
+    check_the_checker()
+    check_numbers_in_print()
+    for seed in range(int(sys.argv[1]) if len(sys.argv) > 1 else 20):
+        check_page(3, seed)
+        check_page(4, seed)
+        if seed % 10 == 0:
+            check_page(5, seed)
+        if seed % 4 == 3:
+            check_page(3, 1000 + seed, is_apart=True)
+            check_page(4, 1000 + seed, is_apart=True)
+    for team_count in (3, 4):
+        for played in range(team_count * (team_count - 1) // 2 + 1):
+            check_page(team_count, 2000 + played, played)
+    check_page(5, 2, played=4, is_apart=True)
+    check_page(5, 1, played=10)
+    check_page(5, 1, played=0)
+    check_page(5, 40, played=2)  # This has the longest name, Dunmow Wanderers.
+    check_page(4, -2**63)  # This is the longest number that the masthead has to hold.

@@ -58,7 +58,7 @@ MATCH_PHRASES = [
     (r"lost to @", lambda: {L: YES}), (r"didn’t lose to @", lambda: {L: NO}),
 ]
 
-CITATION = r"(?: \[(?P<cited>[\d, ]+)\])?"
+CITATION = r"(?: \[(?P<cited>[\d, ]+)\]| \(given\))?"
 
 
 def phrase_of(found, facts):
