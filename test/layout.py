@@ -21,7 +21,8 @@ class Mark(collections.namedtuple("Mark", "text left top right bottom font_size"
 # Helvetica's widths, in thousandths of the font's size. Any other character takes 556.
 WIDTHS = {character: width for width, characters in {
     222: "ijl’", 278: " .,:;[]·ftI", 333: "r-", 500: "cksvxyzJ", 584: "+−", 611: "FTZ",
-    667: "ABEKPSVXY", 722: "wCDHNRU", 778: "GOQ", 833: "mM", 944: "W", 1000: "→",
+    667: "ABEKPSVXY", 722: "wCDHNRU", 778: "GOQ", 833: "mM", 944: "W", 1000: "→東",
+    0: "\u0301", 889: "%", 930: "Щ", 1015: "@", 1250: "⚽",
 }.items() for character in characters}
 
 # Anything else could move or hide a shape, or carry an answer that doesn't show.

@@ -84,12 +84,16 @@ def random_season(rng):
 
 BIG_LEAGUE = season_of(5, "2-6 4-3 2-2 0-20 7-1 2-3 3-3 5-4 2-5 4-1")
 
+# With the number 412, this has the longest key that a search found, at 100 steps.
+LONG_KEY = season_of(5, "v v 20-20 20-20 20-20 20-20 20-20 v 20-20 v")
+
 if __name__ == "__main__":
     check_season(season_of(4, "4-4 v 0-0 0-2 3-0 1-0"), 1)
     check_season(season_of(3, "0-1 1-0 0-1"), 2)
     check_season(season_of(3, "v v 1-2"), 3)
     check_season(BIG_LEAGUE, 4)
     check_season(season_of(3, "20-19 20-20 0-20"), 5)
+    check_season(LONG_KEY, 412)
     for score in ("v", "0-0"):
         check_season(season_of(5, f"{score} " * 10), 6)
     for seed in range(int(sys.argv[1]) if len(sys.argv) > 1 else 20):
