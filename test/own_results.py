@@ -11,7 +11,7 @@ import sys
 
 import logic
 from deduction import needs_a_guess
-from layout import lines_of, read_marks, split_at, words_of
+from layout import lines_of, read_marks, words_of
 from read_the_page import check_key, is_limited, read_puzzle, solutions
 from scoring import earned
 
@@ -50,10 +50,9 @@ def check_season(season, seed):
     whole = [list(map(sum, zip(*(earned(score)[:7] for (own, _), score in results.items() if own == team))))
              for team in range(team_count)]
 
-    puzzle, key = (lines_of(read_marks(make_page(season, seed, "--show", half))) for half in ("puzzle", "key"))
-    (*above, _fold), below = split_at(lines_of(read_marks(make_page(season, seed))), "The Key")
-    assert list(map(words_of, above + below)) == list(map(words_of, puzzle + key))
-    clubs, table, given = read_puzzle(puzzle, seed)
+    puzzle, key, both = (read_marks(make_page(season, seed, "--show", show)) for show in ("puzzle", "key", "both"))
+    assert words_of(both) == words_of(puzzle) + ["Fold here to hide the key"] + words_of(key)
+    clubs, table, given = read_puzzle(lines_of(puzzle), seed)
     assert clubs == NAMES[:team_count] and given.items() <= season.items()
 
     assert bool(given) == needs_a_guess(whole, {})
@@ -73,7 +72,7 @@ def check_season(season, seed):
         assert list(itertools.islice(found, 2)) == [results]
 
     logic.try_scores_up_to(max(highest + 5, 15))
-    check_key(key, seed, clubs, table, results, given)
+    check_key(lines_of(key), seed, clubs, table, results, given)
 
 
 def random_season(rng):
