@@ -62,6 +62,7 @@ These are about `--results`. Each has the answer that the program gives today.
   Unicode's white space parts words, and a `#` may be indented. Only a small `v` means not played.
 - My own names are printed whole, as typed, with one space between words. In the puzzle's half a long
   one is set smaller or wrapped. In the key it's only wrapped, which may lengthen the key by any
-  amount. A word is only broken if it's too wide for a line by itself.
+  amount. A word is only broken if it's too wide for a line by itself. In the steps, a name that's
+  written from right to left is followed by an invisible mark, which keeps a score the right way round.
 - A given result is written in the puzzle's grid, and the introduction says so. In the key's grid it's
   in bold with the word "given", and a step that uses it says "(given)".

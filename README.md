@@ -8,7 +8,8 @@ table with an asterisk on each entry that was smudged, and the reasoning, step b
 > **Dale’s wins.** Dale won 2 games in all [3] and didn’t score against Combe [2]. So they beat Amble
 > and Birch.
 
-Every puzzle can be solved without guessing.
+Every puzzle can be solved without guessing. It can also be made from
+[your own results](#a-puzzle-from-your-own-results).
 
 ## Running it
 
@@ -21,6 +22,7 @@ Every puzzle can be solved without guessing.
 
 | Option | What it sets | Default |
 |-|-|-|
+| `--results FILE` | your own teams and matches, in place of `--teams` and `--played` | invented ones |
 | `--teams N` | how many teams there are, from 3 to 5 | 4 |
 | `--played N` | how many matches have been played, which the puzzle doesn't say | two thirds or more |
 | `--seed N` | the puzzle's number, which is printed on the page | a new one |
@@ -29,10 +31,38 @@ Every puzzle can be solved without guessing.
 
 The same `--seed`, `--teams` and `--played` make the same puzzle again. If you give `--played`, note
 it down for the key: it isn't on the page, and without it the same number means another puzzle. Five
-teams can take a few seconds. The exit code is 2 for a wrong option, and 1 if the page can't be saved.
+teams can take a few seconds. The exit code is 2 for a wrong option, and 1 if the results file is bad
+or can't be read, or the page can't be saved.
 
 A puzzle by itself fits one sheet of A4, and so does nearly every four-team key. A key or a whole
 page is as long as it needs to be.
+
+## A puzzle from your own results
+
+    tmp/main --results cup.txt --seed 1 -o page.svg
+
+The file is UTF-8, with a line for each match:
+
+    # Autumn cup
+    Red Lion 4-4 Dog & Duck
+    the Crown 2–0 Red Lion
+    Under 18s v Red Lion
+
+- A line is a name, a score and a name, parted by spaces. `v` in place of the score means not played,
+  and so does leaving a pair out. No word of a name may be `v`, or look like a score.
+- Blank lines and those that start with `#` are skipped.
+- There are 3 to 5 teams, and a side scores 0 to 20. A name has at most 24 characters, and no control
+  characters.
+- A pair can't be listed twice, and names can't differ only in case. The message for a bad file gives
+  the first line at fault.
+
+Most real tables don't settle their results. So the puzzle may give some played matches, with the
+score already in its grid, and the key marks those "(given)". None of them could be left out, but
+another choice may need fewer. The number picks what's given and what's smudged, so try several. That
+also helps if a key is long: with many high, close scores, one can reach 100 steps.
+
+The same matches and number make the same page, in whatever order they're listed. So keep the file as
+it is until the key is printed, and put later matches in a copy. `-o` can't name the file itself.
 
 ## Checking that a key is the right one
 The program can't know of an option that you forgot, and the wrong key may have the same number and
@@ -45,28 +75,40 @@ If they differ, the key answers another puzzle:
    3 for three teams, to 6 for four and to 10 for five. Leaving it out isn't the same as giving the
    number of matches that turn out to have been played, so try both.
 
+With `--results`, check the number, and that no match or name in the file has changed. The given
+results should be the same too.
+
 ## What's proved
 These hold for every puzzle that's made. They're about the puzzle and its key as data, before either
 is put into words or drawn.
 
 The table (src/puzzle.stet and src/league.stet):
-- The results fit every entry that can be read, and no other results do, however high their scores.
+- The results fit every entry that can be read and every given result, and no other results do,
+  however high their scores.
 - No two teams meet twice, and no team plays itself.
 - The goals scored in those results add up to the goals conceded.
 - For every score there's a total that can be read, and the score isn't above it.
 - Smudging any one more entry would let other results fit, or leave a score without such a total.
+  With `--results`, it would leave a score without one, or a table that the rules of deduction don't
+  solve.
+- An invented puzzle gives no result. With `--results`, only played matches are given, and none if
+  the rules solve the whole table. Without any one of them, the rules don't solve the whole table.
+  That the rules find all that the key's kinds of step can is only tested.
 
 The key's table (src/puzzle.stet and src/page.stet):
 - Each restored entry is what the results add up to. It counts as smudged exactly when it can't be
   read in the puzzle, and otherwise it's the puzzle's own number.
-- The puzzle's half is drawn from the smudged table. No entry is restored with `--show puzzle`, or on
-  a whole page before the fold is drawn. Where things land on the page is only tested.
+- The puzzle's half is drawn from the smudged table and the given results. No entry is restored with
+  `--show puzzle`, or on a whole page before the fold is drawn. Where things land on the page is only
+  tested.
 
 The options (src/main.stet and src/issue.stet):
 - The puzzle that's drawn is made from the `--seed`, `--teams` and `--played` that were given,
   whatever `--show` says. Its random numbers start from that seed, and it has no other input.
 - It has that many teams, and that many matches have been played. Without `--played`, at least two
   thirds have.
+- With `--results`, it's made from the `--seed` and the tournament that was read, and has just those
+  teams and results. Reading the file is only tested.
 - With `--show key`, it's never a puzzle whose number the program made up.
 
 The deductions (src/key/rules.stet):
@@ -75,9 +117,9 @@ The deductions (src/key/rules.stet):
 ## What's checked on every run
 Picking the key's steps isn't proved. The finished chain is taken afresh, and the program panics,
 with no page, if that check fails. A chain that passes is proved to be right (src/key/chain.stet):
-- Each step starts from entries that can be read, and from what earlier steps concluded.
+- Each step starts from entries that can be read, given results and what earlier steps concluded.
 - Its conclusions follow from those premises alone, however high the scores might be.
-- Together, the conclusions are true of the puzzle's results and of no others.
+- Together, the conclusions and the given results are true of the puzzle's results and of no others.
 
 ## What's only tested
 test/read_the_page.py (which needs python3) reads about 70 pages from the built program, by where
@@ -98,3 +140,14 @@ things stand on them. It solves each table by its own search, and shares no code
 - That a number stands for the same puzzle in a later build, which is tried on about 300 puzzles.
 - That the liveliest of eight puzzles is printed, and that no team scores more than six in a match.
 - That a puzzle is found at all, and without a panic. Seasons are played until one will do.
+
+With `--results` (src/tournament.tests, test/own_results.py, test/own_names.py and test/same_pages.py):
+- Reading the file, each reason to refuse one, and that the order of its lines makes no difference.
+- The checks of the English and the page above, on about 30 seasons. A step says "(given)" of just the
+  given results, and each of the others is announced once. The puzzle's grid has no other score.
+- That each given result is needed and the smudging goes as far as it can, by a separate model of the
+  key's kinds of step.
+- That long or awkward names are printed whole, that nothing overlaps and that the puzzle fits A4.
+  Widths are estimated, so a few very wide signs, or an unusual font, could still run over.
+- That 300 pages are byte for byte the same in a later build, as are 80 invented ones.
+- That a valid file makes a puzzle, without a panic and within ten seconds.
