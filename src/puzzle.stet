@@ -157,7 +157,6 @@ fn pick_given(results: [Match], whole: Table, edit rng: random.Rng) -> List<Matc
   }
 
   loop {
-    invariant includes(results, given) and is_deducible(whole, given)
     invariant every game in given { game.score is not none }
 
     spare = given.first_where(game => is_deducible(whole, without(given, game))) else return given

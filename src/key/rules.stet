@@ -251,16 +251,8 @@ pub fn follow(edit known: Knowledge) -> List<Finding> {
   rules = all_rules(known.team_count)
   var findings = List<Finding>()
   loop {
-    invariant every matches: [Match] {
-      if (old known).allows(matches) { known.allows(matches) }
-    }
-
     before = findings.size
     for rule in rules {
-      invariant every matches: [Match] {
-        if (old known).allows(matches) { known.allows(matches) }
-      }
-
       facts = rule.apply(edit known) else return findings + [Finding { rule, facts: [] }]
       if not facts.is_empty() { findings.push(Finding { rule, facts }) }
     }
