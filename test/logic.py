@@ -122,7 +122,8 @@ def check_steps(steps, table, names, given={}):
     entries = [Fact(team, None, column, n, n)
                for team, row in enumerate(table) for column, n in enumerate(row) if n is not None]
     views = given | {(away, home): score[::-1] for (home, away), score in given.items()}
-    results = [Fact(*pair, column, n, n) for pair, score in views.items() for column, n in enumerate(earned(score))]
+    results = [Fact(*pair, column, n, n)
+               for pair, score in views.items() for column, n in enumerate(earned(score))]
     for step in steps:
         check_topic(step, names)
         for phrase in step.premises:

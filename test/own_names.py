@@ -32,7 +32,8 @@ def writing(svg):
 
 def check_places(svg):
     """Nothing overlaps, leaves the margins or crosses the edge of a band or a row."""
-    fills = [place(shape) for shape in xml.fromstring(svg) if tag(shape) == "rect" and shape.get("stroke") == "none"]
+    fills = [place(shape) for shape in xml.fromstring(svg)
+             if tag(shape) == "rect" and shape.get("stroke") == "none"]
     for mark in read_marks(svg):
         is_step_number = re.fullmatch(r"\d+\.", mark.text)  # These hang to the left of their steps.
         assert is_step_number or LEFT <= mark.left, f"{mark} is in the margin"
@@ -47,7 +48,8 @@ def check_names(season, names, seed=4):
     for half in ("puzzle", "key"):
         page = make_page(season, seed, "--show", half, names=names)
         plain = writing(make_page(season, seed, "--show", half))
-        assert writing(page) == re.sub("|".join(NAMES), lambda found: squeezed(names[NAMES.index(found[0])]), plain)
+        renamed = re.sub("|".join(NAMES), lambda found: names[NAMES.index(found[0])], plain)
+        assert writing(page) == squeezed(renamed)
         check_places(page)
         if half == "puzzle":
             assert int(xml.fromstring(page).get("height")) <= A4_HEIGHT

@@ -50,7 +50,8 @@ def check_season(season, seed):
     whole = [list(map(sum, zip(*(earned(score)[:7] for (own, _), score in results.items() if own == team))))
              for team in range(team_count)]
 
-    puzzle, key, both = (read_marks(make_page(season, seed, "--show", show)) for show in ("puzzle", "key", "both"))
+    puzzle, key, both = (read_marks(make_page(season, seed, "--show", show))
+                         for show in ("puzzle", "key", "both"))
     assert words_of(both) == words_of(puzzle) + ["Fold here to hide the key"] + words_of(key)
     clubs, table, given = read_puzzle(lines_of(puzzle), seed)
     assert clubs == NAMES[:team_count] and given.items() <= season.items()
