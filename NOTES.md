@@ -1,14 +1,14 @@
 # Notes
 
 ## Open questions about the spec
-These are about `--results`. Each has the answer that the program gives today.
-- Is a "character" of a name a code point? It's taken to be, as in the sorting. So an accent that's
-  typed apart from its letter counts as one of the 24.
-- Are the invisible marks that change the direction of text "control characters"? They're refused,
-  since they could turn a score round. So are U+FFFE and U+FFFF, which an SVG file can't hold.
-- Are two names the same if they differ only in whether an accent was typed apart from its letter?
-  They look the same, so they're refused, like names that differ only in case.
-- May `-o` name the results file? That's refused with exit 2, since the season would be lost.
+These are about `--hint`. Each has the answer that the program gives today.
+- May a hint give away a smudged number or a result? The earliest step that cites no other often
+  does, as in "Dale took 6 points. So they won 2 games." Rule 7 forbids that, so such a step won't do,
+  and the hint is a later one, or "none this time".
+- How much may a hint say? It never states a smudged entry's number, a match's score, or that a match
+  wasn't played. It may give a limit ("won at most 1 game"), a goal difference, who won or drew a
+  match, or one side's goals.
+- Does a step cite another if only its "→" line does? It's taken to, so it's not a hint.
 
 ## Rules that must always hold
 1. Exactly one set of results fits what I can read in the table and any given results, and it's the
@@ -23,18 +23,20 @@ These are about `--results`. Each has the answer that the program gives today.
 6. Each step of the key follows from the table, the given results and the earlier steps that it cites.
    The steps announce each match that isn't given, once.
 7. The puzzle doesn't give away what's under a smudge, or any result but the given ones. None of that
-   appears above the fold, or anywhere in a file made with `--show puzzle`.
+   appears above the fold, or anywhere in a file made with `--show puzzle`. That goes for a hint too.
 8. A puzzle and a key that are printed apart, with the same other options, belong together. So a key
    is never printed by itself for a number that the program made up.
 9. As many matches have been played as `--played` asked for.
 10. The key's table is exactly what the key's results add up to.
 11. Its unmarked entries are exactly those that I can read in the puzzle.
-12. A puzzle by itself fits one sheet of A4, which is 794 by 1123 pixels.
+12. A puzzle by itself, with any hint, fits one sheet of A4, which is 794 by 1123 pixels.
 13. Only played matches are given, and none needlessly: with only the others, even the whole table
     couldn't be solved by the key's kinds of step. So none is given if the whole table is enough.
 14. Every valid results file makes a puzzle, within ten seconds.
 15. The same matches and number give the same page, in later builds too, whatever the order of the
     lines or of a line's teams.
+16. A hint is true, and follows from what a reader can see in the puzzle.
+17. A number gives the same table, given results and key with or without `--hint`.
 
 ## Other rules
 - A win earns 3 points and a draw earns 1. There's no home advantage.
@@ -60,9 +62,19 @@ These are about `--results`. Each has the answer that the program gives today.
   teams and the longest names.
 - A team can't play itself in a results file. A byte-order mark at its start is skipped, any of
   Unicode's white space parts words, and a `#` may be indented. Only a small `v` means not played.
+- A name's 24 characters are code points, so an accent that's typed apart from its letter counts as one.
+- The invisible marks that change the direction of text count as control characters, since they could
+  turn a score round. So do U+FFFE and U+FFFF, which an SVG file can't hold.
+- Names that differ only in whether an accent was typed apart from its letter are refused, like names
+  that differ only in case.
+- `-o` may not name the results file, since the season would be lost. That's refused with exit 2.
 - My own names are printed whole, as typed, with one space between words. In the puzzle's half a long
   one is set smaller or wrapped. In the key it's only wrapped, which may lengthen the key by any
   amount. A word is only broken if it's too wide for a line by itself. In the steps, a name that's
   written from right to left is followed by an invisible mark, which keeps a score the right way round.
 - A given result is written in the puzzle's grid, and the introduction says so. In the key's grid it's
   in bold with the word "given", and a step that uses it says "(given)".
+- `--hint` prints "Hint:" and the sentences of the key's earliest step that cites no other and keeps
+  rule 7, word for word, without its number or heading. With no such step, it's "Hint: none this time."
+- A hint stands under the puzzle's grid and above any fold. It wraps within the margins, in type no
+  smaller than the steps'. `--hint` changes nothing with `--show key`.
