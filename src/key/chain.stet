@@ -63,7 +63,7 @@ pub spec fn solves(steps: [Step], standings: Table, given: [Match]) -> Bool {
 }
 
 // All that a reader starts from.
-fn clues_of(standings: Table, given: [Match]) -> List<Fact> {
+pub fn clues_of(standings: Table, given: [Match]) -> List<Fact> {
   claim every fact in result { is_entry(fact, standings) or is_result(fact, given) }
   claim every matches: [Match] {
     if agrees(matches, standings, given) { all_hold(result, standings.rows.size, matches) }
