@@ -4,7 +4,7 @@ import ./svg { Sheet, Style, green, left, right }
 import ./wrap { Measure }
 
 pub const font_size = 12
-const line_height = 16
+pub const line_height = 16
 const paragraph_gap = 9
 const gutter = 24
 const number_width = 24

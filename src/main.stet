@@ -12,6 +12,7 @@ data Options {
   played: Size?,        // how many matches have been played (default: two thirds or more)
   seed: Int?,           // the puzzle's number (default: a new one)
   show: Parts = :both,  // what goes on the page
+  hint: Bool,           // print one of the key's steps under the puzzle
   out: cli.File?,       // where to save the page (default: print it)
 }
   where show != :key or seed is not none,
@@ -25,6 +26,7 @@ Options is cli.Cli {
   played as "--played N",
   seed as "--seed N",
   show as "--show",
+  hint as "--hint",
   out as "-o --out FILE"
 }
 
@@ -34,7 +36,8 @@ const usual_teams = 4
 const new_seeds = 1_000_000
 
 fn main() -> u8 {
-  // The puzzle is the one that was asked for, whichever of its parts are shown.
+  // The puzzle is the one that was asked for, whichever of its parts are shown, and with or
+  // without a hint.
   claim before Issue.new(request) {
     any cli.read<Options>(_, _, _, _, _) returned asked {
       (asked.seed is none or asked.seed == request.seed) and match request.season {
@@ -47,15 +50,17 @@ fn main() -> u8 {
     }
   }
 
-  claim before page.draw(shown, _) {
+  claim before page.draw(shown, _, _) {
     any Issue.new(_) returned made { identical(shown, made) }
   }
 
   // The parts are those that were asked for. A key without its puzzle answers one that's already in
   // print, so it can't be for a number that was made up.
-  claim before page.draw(shown, parts) {
+  claim before page.draw(shown, parts, has_hint) {
     any cli.read<Options>(_, _, _, _, _) returned asked {
-      parts == asked.show and (parts != :key or asked.seed == shown.request.seed)
+      parts == asked.show
+        and has_hint == asked.hint
+        and (parts != :key or asked.seed == shown.request.seed)
     }
   }
 
@@ -69,7 +74,7 @@ fn main() -> u8 {
   }
 
   seed = options.seed else Random.below(new_seeds)
-  drawn = page.draw(Issue(Request { seed, season: asked_for }), options.show)
+  drawn = page.draw(Issue(Request { seed, season: asked_for }), options.show, options.hint)
   io.save_or_print(options.out?.path(), add => add(drawn)) catch e {
     return io.report(1, "match-scores: {e}")
   }

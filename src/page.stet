@@ -1,6 +1,7 @@
 // Lays out an issue as an SVG page.
 import random
 import ./columns
+import ./hint
 import ./ink
 import ./issue { Issue }
 import ./key/story
@@ -10,6 +11,7 @@ import ./puzzle { Puzzle }
 import ./season { Club }
 import ./standings { Cell, Table }
 import ./svg { Sheet, Style, gray, green, left, pale, right, white }
+import ./wrap { Measure }
 
 const title = "Recover the Match Scores"
 
@@ -52,7 +54,7 @@ const compact = Scale {
 
 pub type Parts = both | puzzle | key
 
-pub fn draw(issue: Issue, parts: Parts) -> Text {
+pub fn draw(issue: Issue, parts: Parts, has_hint: Bool) -> Text {
   // The puzzle's half is drawn from the smudged table and the given results.
   claim before draw_puzzle(_, _, shown, given, _) {
     shown == issue.puzzle.standings and given == issue.puzzle.given
@@ -73,6 +75,9 @@ pub fn draw(issue: Issue, parts: Parts) -> Text {
       issue.puzzle.given,
       issue.request.seed,
     )
+    if has_hint {
+      draw_hint(edit sheet, hint.text(issue, names_in_steps(issue.clubs)))
+    }
   }
 
   if parts == :both { draw_fold(edit sheet) }
@@ -113,6 +118,14 @@ fn introduction(given_count: Size) -> List<Text> {
   }
 }
 
+fn draw_hint(edit sheet: Sheet, words: Str) {
+  sheet.y += 14
+  for line in wrap.lines(words, Measure { width: right - left, font_size: columns.font_size }) {
+    sheet.y += columns.line_height
+    sheet.write(left, sheet.y, line, Style { size: columns.font_size })
+  }
+}
+
 fn draw_fold(edit sheet: Sheet) {
   sheet.y += 52
   for x in 0..svg.width by 12 { sheet.box(x, sheet.y, 6, 1, gray) }
@@ -132,8 +145,12 @@ fn draw_key(edit sheet: Sheet, issue: Issue) {
   sheet.y += 10
   draw_restored_table(edit sheet, issue.clubs, issue.puzzle)
   draw_heading(edit sheet, "How to get there", "A number in brackets points to an earlier step.")
-  names = issue.clubs.map(club => svg.in_sentence(club.short_name))
+  names = names_in_steps(issue.clubs)
   columns.draw(edit sheet, story.tell(issue.key, names, issue.puzzle.given), names)
+}
+
+fn names_in_steps(clubs: [Club]) -> List<Text> {
+  clubs.map(club => svg.in_sentence(club.short_name))
 }
 
 fn draw_masthead(edit sheet: Sheet, words: Str, seed: Int) {
