@@ -20,6 +20,9 @@ LEAGUES = [
     ["I I I I I I I I I I I I", "Llanfairpwllgwyngyllgoge", "a", "→ * (given)", "Under 18s"],
 ]
 
+# With the number 8073, this has the longest hint that a search found, which names every team.
+LONG_HINT = season_of(5, "20-20 1-15 5-11 2-4 17-18 17-2 12-15 4-15 16-9 9-18")
+
 
 def squeezed(text):
     return re.sub(r"\s", "", text)
@@ -45,9 +48,9 @@ def check_places(svg):
 def check_names(season, names, seed=4):
     print(names, flush=True)
     names = sorted(names, key=str.lower)
-    for half in ("puzzle", "key"):
-        page = make_page(season, seed, "--show", half, names=names)
-        plain = writing(make_page(season, seed, "--show", half))
+    for half, *options in (["puzzle"], ["puzzle", "--hint"], ["key"]):
+        page = make_page(season, seed, "--show", half, *options, names=names)
+        plain = writing(make_page(season, seed, "--show", half, *options))
         renamed = re.sub("|".join(NAMES), lambda found: names[NAMES.index(found[0])], plain)
         assert writing(page) == squeezed(renamed)
         check_places(page)
@@ -63,4 +66,5 @@ if __name__ == "__main__":
         check_names(season_of(5, "2-1 1-2 v v 2-1 0-13 v v v 1-4"), league)
         check_names(season_of(4, "4-4 v 0-0 0-2 3-0 1-0"), league[1:])
         check_names(season_of(3, "0-1 1-0 0-1"), league[:3])
+        check_names(LONG_HINT, league, seed=8073)
     check_names(LONG_KEY, LEAGUES[1], seed=412)
