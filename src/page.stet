@@ -55,9 +55,16 @@ const compact = Scale {
 pub type Parts = both | puzzle | key
 
 pub fn draw(issue: Issue, parts: Parts, has_hint: Bool) -> Text {
-  // The puzzle's half is drawn from the smudged table and the given results.
+  // Apart from any hint, the puzzle's half is drawn from the smudged table and the given results.
   claim before draw_puzzle(_, _, shown, given, _) {
     shown == issue.puzzle.standings and given == issue.puzzle.given
+  }
+
+  // A hint is drawn just when it's asked for and the puzzle is shown, and it's this puzzle's.
+  claim (draw_hint called) == (has_hint and parts != :key)
+  claim before draw_hint(_, words) {
+    draw_fold never called
+      and any hint.text(hinted, _) returned told { identical(hinted, issue) and words == told }
   }
 
   // An entry is only restored for this puzzle's key, and on a whole page only after the fold.
