@@ -27,6 +27,7 @@ Every puzzle can be solved without guessing. It can also be made from
 | `--played N` | how many matches have been played, which the puzzle doesn't say | two thirds or more |
 | `--seed N` | the puzzle's number, which is printed on the page | a new one |
 | `--show` | `both`, `puzzle` or `key`, which needs `--seed` | `both` |
+| `--hint` | prints [a hint](#a-hint) under the puzzle | no hint |
 | `-o FILE` | where to save the page | standard output |
 
 The same `--seed`, `--teams` and `--played` make the same puzzle again. If you give `--played`, note
@@ -36,6 +37,17 @@ or can't be read, or the page can't be saved.
 
 A puzzle by itself fits one sheet of A4, and so does nearly every four-team key. A key or a whole
 page is as long as it needs to be.
+
+## A hint
+`--hint` prints one of the key's steps under the puzzle's grid, to show a newcomer where to begin:
+
+> Hint: Ashby drew no games. So they didn’t draw with Barton or Calder.
+
+It's the earliest step that cites no other, and that states neither a smudged number nor a result,
+which is a score or that a match wasn't played. About one puzzle in ten has no such step, and then it
+reads "Hint: none this time." If you want a hint, try another number.
+
+The table, the given results and the key are the same with or without `--hint`.
 
 ## A puzzle from your own results
 
@@ -98,13 +110,21 @@ The table (src/puzzle.stet and src/league.stet):
 The key's table (src/puzzle.stet and src/page.stet):
 - Each restored entry is what the results add up to. It counts as smudged exactly when it can't be
   read in the puzzle, and otherwise it's the puzzle's own number.
-- The puzzle's half is drawn from the smudged table and the given results. No entry is restored with
-  `--show puzzle`, or on a whole page before the fold is drawn. Where things land on the page is only
-  tested.
+- Apart from any hint, the puzzle's half is drawn from the smudged table and the given results. No
+  entry is restored with `--show puzzle`, or on a whole page before the fold is drawn. Where things
+  land on the page is only tested.
+
+The hint (src/hint.stet and src/page.stet):
+- The step that's picked is one of the key's, and starts only from entries that can be read and given
+  results. All results that fit the puzzle make it true.
+- None of its facts gives a smudged entry a single value. That it states no result, cites no step and
+  is the earliest that will do is only tested.
+- A hint is drawn just when `--hint` is given and the puzzle is shown, and before any fold is.
 
 The options (src/main.stet and src/issue.stet):
 - The puzzle that's drawn is made from the `--seed`, `--teams` and `--played` that were given,
-  whatever `--show` says. Its random numbers start from that seed, and it has no other input.
+  whatever `--show` and `--hint` say. Its random numbers start from that seed, and it has no other
+  input.
 - It has that many teams, and that many matches have been played. Without `--played`, at least two
   thirds have.
 - With `--results`, it's made from the `--seed` and the tournament that was read, and has just those
@@ -129,7 +149,7 @@ things stand on them. It solves each table by its own search, and shares no code
   steps that it cites, and no cited step is beside the point. No scores of up to 15 a side make a
   step's premises true and its conclusion false. Every result is announced once.
 - The page. Each entry and score is in the right row and column, the puzzle's grid is blank, and
-  there's no number under a smudge or hint beside the table. Nothing overlaps or runs off the page,
+  there's no number under a smudge or clue beside the table. Nothing overlaps or runs off the page,
   going by an estimate of Helvetica's widths.
 - The key's table as it's drawn. It has the puzzle's clubs and columns, the right number in each
   place, and an asterisk on just the smudged ones. No type in it or the grid is smaller than the steps'.
@@ -151,3 +171,12 @@ With `--results` (src/tournament.tests, test/own_results.py, test/own_names.py a
   Widths are estimated, so a few very wide signs, or an unusual font, could still run over.
 - That 300 pages are byte for byte the same in a later build, as are 80 invented ones.
 - That a valid file makes a puzzle, without a panic and within ten seconds.
+
+With `--hint` (src/hint.tests, test/hints.py and test/own_names.py):
+- On about 80 puzzles, that the hint is word for word the step that a separate model picks from the
+  printed key, or "none this time" if it finds none. Its English follows from the printed puzzle, and
+  states no smudged number and no result but given ones.
+- That it's under the grid and above the fold, that the rest of the puzzle doesn't move, and that the
+  key is the same.
+- That it stays within the margins in type no smaller than the steps', and that the puzzle still fits
+  A4, with long or awkward names too.
