@@ -44,8 +44,9 @@ page is as long as it needs to be.
 > Hint: Ashby drew no games. So they didn’t draw with Barton or Calder.
 
 It's the earliest step that cites no other, and that states neither a smudged number nor a result,
-which is a score or that a match wasn't played. About one puzzle in ten has no such step, and then it
-reads "Hint: none this time." If you want a hint, try another number.
+which is a score or that a match wasn't played. With no such step, it reads "Hint: none this time."
+That's about one in thirty of the usual four-team puzzles, and more with fewer teams or matches. If
+you want a hint, try another number.
 
 The table, the given results and the key are the same with or without `--hint`.
 
