@@ -92,8 +92,9 @@ With `--results`, check the number, and that no match or name in the file has ch
 results should be the same too.
 
 ## What's proved
-These hold for every puzzle that's made. They're about the puzzle and its key as data, before either
-is put into words or drawn.
+These hold for every puzzle that's made. They're about its numbers and its reasoning. Reading a
+results file, putting the right name on each team, the English and where things land on the page are
+[only tested](#whats-only-tested).
 
 The table (src/puzzle.stet and src/league.stet):
 - The results fit every entry that can be read and every given result, and no other results do,
@@ -101,45 +102,51 @@ The table (src/puzzle.stet and src/league.stet):
 - No two teams meet twice, and no team plays itself.
 - The goals scored in those results add up to the goals conceded.
 - For every score there's a total that can be read, and the score isn't above it.
-- Smudging any one more entry would let other results fit, or leave a score without such a total.
-  With `--results`, it would leave a score without one, or a table that the rules of deduction don't
-  solve.
-- An invented puzzle gives no result. With `--results`, only played matches are given, and none if
-  the rules solve the whole table. Without any one of them, the rules don't solve the whole table.
-  That the rules find all that the key's kinds of step can is only tested.
+- An invented puzzle gives no result. One more smudge would let other results fit, or leave a score
+  without such a total.
 
-The key's table (src/puzzle.stet and src/page.stet):
-- Each restored entry is what the results add up to. It counts as smudged exactly when it can't be
-  read in the puzzle, and otherwise it's the puzzle's own number.
-- Apart from any hint, the puzzle's half is drawn from the smudged table and the given results. No
-  entry is restored with `--show puzzle`, or on a whole page before the fold is drawn. Where things
-  land on the page is only tested.
+With `--results` (src/puzzle.stet):
+- Only played matches are given, and none if the program can solve the whole table without them.
+- Each one is needed: with only the others, the program can't solve even the whole table.
+- One more smudge would leave a score without a readable total, or a puzzle that the program can't
+  solve.
+- That the program can solve whatever the key's kinds of step can is only tested.
+
+The key's table (src/puzzle.stet):
+- Each entry is what the results add up to. It counts as smudged exactly when it can't be read in the
+  puzzle, and otherwise it's the puzzle's own number.
+
+Keeping the answer hidden (src/page.stet):
+- The code that draws the puzzle's table and grid is told neither the smudged numbers nor any results
+  but the given ones.
+- The key's table isn't filled in with `--show puzzle`, or on a whole page before the fold is drawn.
+- That nothing else in the puzzle's half shows the answer is only tested.
 
 The hint (src/hint.stet and src/page.stet):
-- The step that's picked is one of the key's, and starts only from entries that can be read and given
-  results. All results that fit the puzzle make it true.
-- None of its facts gives a smudged entry a single value. That it states no result, cites no step and
-  is the earliest that will do is only tested.
-- A hint is drawn just when `--hint` is given and the puzzle is shown, and before any fold is.
+- A hint, or "none this time", is drawn just when `--hint` is given and the puzzle is shown, and before
+  any fold is.
+- A hint is one of the key's steps, and starts only from entries that can be read and given results.
+  So it's true, as the key is [checked on every run](#whats-checked-on-every-run).
+- No single statement in that step gives a smudged number outright.
+- The rest is only tested: that its statements don't do so together, that it states no result but
+  given ones and cites no step, and that the earliest such step is found whenever there is one.
 
 The options (src/main.stet and src/issue.stet):
-- The puzzle that's drawn is made from the `--seed`, `--teams` and `--played` that were given,
-  whatever `--show` and `--hint` say. Its random numbers start from that seed, and it has no other
-  input.
-- It has that many teams, and that many matches have been played. Without `--played`, at least two
-  thirds have.
-- With `--results`, it's made from the `--seed` and the tournament that was read, and has just those
-  teams and results. Reading the file is only tested.
-- With `--show key`, it's never a puzzle whose number the program made up.
+- The puzzle depends only on `--seed`, and on `--teams` and `--played` or what was read from
+  `--results`. `--show` and `--hint` don't change it.
+- An invented puzzle has as many teams and played matches as were asked for. Without `--played`, at
+  least two thirds of the matches have been played.
+- With `--results`, the puzzle's answer is the results that were read.
+- `--show key` never prints the key for a number that the program made up.
 
-The deductions (src/key/rules.stet):
-- Whatever a rule of deduction finds is true of all results that agree with what it was told.
+The key's kinds of step (src/key/rules.stet):
+- Each kind is sound: from true facts, it only draws true conclusions.
 
 ## What's checked on every run
-Picking the key's steps isn't proved. The finished chain is taken afresh, and the program panics,
-with no page, if that check fails. A chain that passes is proved to be right (src/key/chain.stet):
+Picking the key's steps isn't proved. So the program checks the finished key, and stops with a panic
+and no page if it's wrong. It's proved that in a key which passes (src/key/chain.stet):
 - Each step starts from entries that can be read, given results and what earlier steps concluded.
-- Its conclusions follow from those premises alone, however high the scores might be.
+- Its conclusions follow from those alone, however high the scores might be.
 - Together, the conclusions and the given results are true of the puzzle's results and of no others.
 
 ## What's only tested
