@@ -61,3 +61,59 @@ These follow the written rules. The first three give exit 0 and a puzzle of a se
   overlapped or left the margins. Scores stayed the right way round on the Arabic and Hebrew pages.
 - Four-team keys that are longer than A4: 17 of 500 invented ones, and 39 of 500 finished seasons with
   names like "Dog & Duck". "None this time" was the hint for 30 of 1,500 usual puzzles.
+
+## 2027-01-09, at a4e6b31
+A second review of the same code, which looks where the first didn't. One small bug, in how a name is
+drawn. I found no wrong score, step or hint for the season that was read, and no panic.
+
+### Bugs
+**1. A right-to-left name is drawn out of order if it starts with a number or ends with punctuation.**
+With `--seed 1` and the file that this makes, whose teams are Class A', Class B' and 6 October:
+
+    a="כיתה א'"
+    b="כיתה ב'"
+    c="6 أكتوبر"
+    printf '%s 2-0 %s\n%s 3-1 %s\n' "$a" "$b" "$b" "$c" > cup.txt
+
+- Right: each name reads from the right as it was typed, with the apostrophe last and the 6 first.
+  NOTES.md says that names are "printed whole, as typed", and provides for right-to-left ones. Chromium
+  draws them that way as text by themselves, with `dir=auto`.
+- Seen: in Chromium, the apostrophe is at the right end, before the first letter, and the 6 is at the
+  left end. So they read "'Class A" and "October 6", in the table, the grids and the hint. The scores
+  are still the right way round.
+- Mending it changes those pages, which rule 15 says stay the same in later builds.
+
+### For the owner to decide
+These follow the written rules. The first two give exit 0 and a puzzle of a season that wasn't played.
+- **A comment swallows the next match if its line doesn't end in a line feed.** Here it ends in
+  Unicode's line separator, and the key announces "→ Ash v Elm not played":
+
+      printf '# Week 1\342\200\250Ash 3-1 Elm\nOak 1-0 Elm\nAsh 2-0 Oak\n' > cup.txt
+
+  A lone carriage return or a vertical tab does the same. An editor may show any of them as a new line,
+  but NOTES.md counts them as spaces. Between two matches, a line separator is refused. Should these
+  end a line, or be refused in a comment too?
+- **A heading or a half-time score makes teams.** Above three teams' results, `Home v Away` adds "Home"
+  and "Away". `Ash 3-1 (1-0) Elm` adds "(1-0) Elm" beside Elm, though README.md says that no word of a
+  name may look like a score.
+- **The page says "The teams are in alphabetical order" when a reader wouldn't agree.** It lists Zenit
+  before Étoile and Örebro, as they're sorted by code point. That doesn't affect the answer.
+
+### What I tried
+- 256,000 results files with `--hint`, with low scores and many draws, and 23,000 invented puzzles of
+  every size, with numbers of up to 19 digits. Each made a page, the slowest in 2 s.
+- A search of 27,000 high-scoring files for a long key or a slow run. It reached 112 steps and 0.08 s.
+- I listed the kinds of phrase in those 256,000 keys and hints, and read the list. Then 589 puzzles,
+  picked for the rarest kinds, went through the checkers in test/. Four were too slow to finish, and two
+  were flagged for the sound citation that the first review describes.
+- The 200 hints that name the most teams, with nine sets of wide names. The tallest puzzle was 926
+  pixels of A4's 1123, and the smallest type was 10 pixels.
+- 2,000 files with their lines shuffled and turned round, and with tabs, no-break spaces, en dashes and
+  CRLF. Each gave the same key.
+- Names that look like numbers, citations or lists ("3", "Ash [1]", "Dog and Duck"), and joined emoji.
+  A file cut short in its last name makes another team, which the program couldn't know.
+- Twelve runs saving to one file at once, which left one whole page. A save that failed part of the way
+  kept the old page. `-o` didn't replace the results file when that was reached as /dev/stdin.
+- Printing from Chromium: a five-team puzzle with a hint took one sheet. Odd spellings of `--seed` were
+  read rightly or refused.
+- Not tried: how Indian, Thai or Chinese names look, as there was no font for them.
