@@ -287,6 +287,28 @@ test "a bad or unreadable results file makes no page" with scenarios {
   })
 }
 
+fn expect_refusal(results: Str, message: Str) {
+  write_file("r.txt", results)
+  result = run_command("--results r.txt --seed 1")
+  expect result.exit_code == 1 and result.stdout == "" and result.stderr.contains(message)
+}
+
+test "two files can be joined, though each starts with a byte-order mark" with scenarios {
+  with_tool(() => {
+    expect page_from("\u{feff}Oak 1-0 Elm\nElm 2-0 Ash\n\u{feff}Ash 3-1 Oak\n", "--seed 1")
+      == page_from("Oak 1-0 Elm\nElm 2-0 Ash\nAsh 3-1 Oak\n", "--seed 1")
+  })
+}
+
+test "a second spelling of a name, or one that can't be seen, is refused" with scenarios {
+  (results, message) = each(
+    ("Oak 1-0 Elm\nElm 2-0 Ash\u{200b}\nAsh 3-1 Oak\n", "line 3: two names differ only"),
+    ("St Mary's 1-0 Elm\nElm 2-0 Ash\nAsh 3-1 St. Mary’s\n", "line 3: two names differ only"),
+    ("Oak 1-0 Elm\nElm 2-0 \u{200b}\n", "line 2: a name has to have something visible"),
+  )
+  with_tool(() => expect_refusal(results, message))
+}
+
 test "options that don't go with --results are refused" with scenarios {
   (arguments, message) = each(
     ("--teams 4", "--teams"),
