@@ -126,3 +126,90 @@ test "a season reads back the same, whatever the order of its lines and their te
 test "any bytes are read or refused" (file: List<u8>) {
   if fault_in(file) is some(bad) { expect (bad.line is none) == (bad.problem == :too_few_teams) }
 }
+
+// All the characters that have one of Unicode's properties.
+fn all_with(property: Str) -> List<Char> {
+  ranges = unicode.property_ranges(property) else panic("Unicode has this property")
+  var found = List<Char>()
+  for ends in ranges.chunks(2) {
+    for code in ends[0]..=ends[1] { found.push(Char.of(u32(code)) else panic("a surrogate")) }
+  }
+
+  found
+}
+
+// A byte-order mark is skipped, and the marks that turn text round are refused as controls.
+const invisible = all_with("Default_Ignorable_Code_Point")
+  .filter(character => character != '\u{feff}' and not character.is_unsafe_to_print())
+
+const slight = [invisible, all_with("Punctuation"), all_with("Space_Separator")]
+
+test "no space, punctuation or invisible character makes a second team" {
+  for character in slight[each(0..3)] {
+    expect fault_in("Ash v Elm\nOak v A{character}sh") == BadFile { line: 2, problem: :names_alike }
+  }
+}
+
+// Spells a name with any mix of capitals and slight characters, which may part a letter from its
+// accent.
+fn respelled(name: Str, edit rng: random.Rng) -> Text {
+  var spelling = ""
+  for letter in unicode.nfd(name).chars {
+    spelling.push_char(if rng.chance(0.5) { unicode.upper_char(letter) } else { letter })
+    pool = slight[rng.below(3)]
+    if rng.chance(0.5) { spelling.push_char(pool[rng.below(pool.size)]) }
+  }
+
+  if rng.chance(0.5) { unicode.nfc(spelling) } else { spelling }
+}
+
+test "however a team is spelled, it's one team or its second spelling is refused" (seed: Int) {
+  var rng = random.new(seed)
+  name = each("Café", "Αθήνα", "Team1", "הפועל")
+  (first, second) = (respelled(name, edit rng), respelled(name, edit rng))
+  file = "Oak v {first}\nElm v Oak\n{second} v Elm\nAsh v {second}"
+  if unicode.words(first) == unicode.words(second) {
+    expect Tournament.read(file).names.size == 4
+  } else {
+    expect fault_in(file) == BadFile { line: 3, problem: :names_alike }
+  }
+}
+
+test "a name needs something visible" {
+  for character in invisible {
+    bad = fault_in("Ash v {character} {character}") else panic("three teams are needed")
+    expect "{bad}" == "line 1: a name has to have something visible in it"
+  }
+}
+
+test "a byte-order mark changes nothing, wherever it stands" {
+  file = each(
+    "# Cup\r\nOak 12-0 Élm\r\n\r\nWolverhampton Grammar XI v Oak",
+    "Oak v Elm\r\nElm v Oak",
+    "Oak v",
+  )
+  for (at, _) in unicode.char_indices(file + " ") {
+    marked = "{file[..at]}\u{feff}\u{feff}{file[at..]}"
+    expect fault_in(marked) == fault_in(file)
+    if fault_in(file) is none { expect Tournament.read(marked) == Tournament.read(file) }
+  }
+}
+
+test "a byte-order mark doesn't mend the character that it splits" {
+  halves: List<u8> = [0xc3, 0xef, 0xbb, 0xbf, 0xa9]
+  expect fault_in(concat(["A v B\nA v ", halves])) == BadFile { line: 2, problem: :not_utf8 }
+}
+
+test "any other difference makes another team" {
+  (one, other) = each(
+    ("Oak", "Oak (aet)"),
+    ("Elm", "(1-0) Elm"),
+    ("Işık", "IŞIK"),
+    ("Café", "Cafe"),
+    ("Team #1", "Team #2"),
+    ("Oak", "Oak+"),
+    ("⚽", "🏆"),
+    ("Home", "Away"),
+  )
+  expect Tournament.read("{one} v {other}\nAsh v {one}").names.size == 3
+}
