@@ -37,6 +37,7 @@ These are about `--hint`. Each has the answer that the program gives today.
     lines or of a line's teams.
 16. A hint is true, and follows from what a reader can see in the puzzle.
 17. A number gives the same table, given results and key with or without `--hint`.
+18. One team never becomes two through case, spaces, punctuation or invisible characters.
 
 ## Other rules
 - A win earns 3 points and a draw earns 1. There's no home advantage.
@@ -60,13 +61,14 @@ These are about `--hint`. Each has the answer that the program gives today.
   key fits one sheet, so the table may make a key at most 40 pixels longer than it was without one.
 - No type in the key's grid or table is smaller than the steps', and nothing overlaps, even with five
   teams and the longest names.
-- A team can't play itself in a results file. A byte-order mark at its start is skipped, any of
-  Unicode's white space parts words, and a `#` may be indented. Only a small `v` means not played.
+- A team can't play itself in a results file. Any of Unicode's white space parts words, and a `#` may
+  be indented. Only a small `v` means not played.
 - A name's 24 characters are code points, so an accent that's typed apart from its letter counts as one.
 - The invisible marks that change the direction of text count as control characters, since they could
   turn a score round. So do U+FFFE and U+FFFF, which an SVG file can't hold.
-- Names that differ only in whether an accent was typed apart from its letter are refused, like names
-  that differ only in case.
+- Names that differ only in whether an accent was typed apart from its letter are refused as alike too.
+- Punctuation is what Unicode calls so. That takes in `&`, `#` and `@`, but not symbols such as `+`,
+  `´` or emoji. Two names that are nothing but punctuation are alike.
 - `-o` may not name the results file, since the season would be lost. That's refused with exit 2.
 - My own names are printed whole, as typed, with one space between words. In the puzzle's half a long
   one is set smaller or wrapped. In the key it's only wrapped, which may lengthen the key by any

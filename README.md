@@ -64,10 +64,16 @@ The file is UTF-8, with a line for each match:
 - A line is a name, a score and a name, parted by spaces. `v` in place of the score means not played,
   and so does leaving a pair out. No word of a name may be `v`, or look like a score.
 - Blank lines and those that start with `#` are skipped.
-- There are 3 to 5 teams, and a side scores 0 to 20. A name has at most 24 characters, and no control
-  characters.
-- A pair can't be listed twice, and names can't differ only in case. The message for a bad file gives
-  the first line at fault.
+- A byte-order mark is skipped wherever it stands, so files can be joined.
+- There are 3 to 5 teams, and a side scores 0 to 20. A name has at most 24 characters, something
+  visible, and no control characters.
+- A pair can't be listed twice. Two names can't differ only in case, spaces, punctuation or invisible
+  characters (Unicode's default ignorable ones), as `St Mary's` and `St. Mary’s` do.
+- The message for a bad file gives the first line at fault, and the reason. For two names that are
+  alike, that's the first line with the second spelling.
+
+**Check the page's list of teams.** Any other difference makes another team, as with `Oak (aet)` beside
+`Oak`, `(1-0) Elm` beside `Elm`, or `Işık` beside `IŞIK`. A heading such as `Home v Away` makes two.
 
 Most real tables don't settle their results. So the puzzle may give some played matches, with the
 score already in its grid, and the key marks those "(given)". None of them could be left out, but

@@ -20,7 +20,8 @@ pub table Problem | message: LogLine {
   too_many_goals  | "a side scores from 0 to 20"
   name_too_long   | "a name has at most 24 characters"
   control_in_name | "a name can't have control characters"
-  names_alike     | "two names differ only in case, or in how an accent was typed"
+  name_invisible  | "a name has to have something visible in it"
+  names_alike     | "two names differ only in case, spaces, punctuation, invisible characters or how an accent was typed"
   plays_itself    | "a team can't play itself"
   pair_repeated   | "these two teams are already listed together"
   too_many_teams  | "there can't be more than 5 teams"
@@ -41,7 +42,7 @@ data Listing { first: Text, second: Text, score: Score? }
 
 pub fn Tournament.read(file: [u8]) -> Tournament {
   var names = List<Text>(), listings = List<Listing>(), number = 0
-  for line in (file.strip_prefix("\u{feff}") else file).split('\n') {
+  for line in file.split('\n') {
     number += 1
     add_line(line, edit names, edit listings) catch problem {
       fail BadFile { line: number, problem }
@@ -59,7 +60,8 @@ pub fn Tournament.read(file: [u8]) -> Tournament {
 }
 
 fn add_line(line: [u8], edit names: List<Text>, edit listings: List<Listing>) {
-  words = unicode.words(line.utf8() else fail Problem.not_utf8)
+  text = (line.utf8() else fail Problem.not_utf8).replace("\u{feff}", "")
+  words = unicode.words(text)
   if words.is_empty() or words[0].starts_with("#") { return }
 
   listing = read_listing(words)
@@ -77,13 +79,24 @@ fn Listing.has(self, name: Str) -> Bool { @first == name or @second == name }
 
 fn add_team(name: Str, edit names: List<Text>) {
   if names.any(other => other == name) { return }
-  if names.any(other => unicode.name_key(other) == unicode.name_key(name)) {
-    fail Problem.names_alike
-  }
-
+  if names.any(other => likeness(other) == likeness(name)) { fail Problem.names_alike }
   if names.size == most_teams { fail Problem.too_many_teams }
   names.push(name)
 }
+
+// What's the same in two spellings of one name. Characters are dropped first, since one may stand
+// between a letter and its accent.
+fn likeness(name: Str) -> Text {
+  kept =
+    unicode.split_where(name, character => is_invisible(character) or is_punctuation(character))
+  unicode.name_key(kept.join(""))
+}
+
+fn is_invisible(character: Char) -> Bool {
+  character.is_space() or unicode.is_default_ignorable(character)
+}
+
+fn is_punctuation(character: Char) -> Bool { unicode.category(character).label.starts_with("P") }
 
 fn read_listing(words: [Str]) -> Listing {
   at = words.find_where(is_result) else fail Problem.no_score
@@ -121,6 +134,7 @@ fn read_name(words: [Str]) -> Text {
   if name.is_empty() { fail Problem.no_name }
   if name.char_count() > longest_name { fail Problem.name_too_long }
   if name.chars.any(is_control) { fail Problem.control_in_name }
+  if name.chars.all(is_invisible) { fail Problem.name_invisible }
   name
 }
 

@@ -166,7 +166,8 @@ fn respelled(name: Str, edit rng: random.Rng) -> Text {
 test "however a team is spelled, it's one team or its second spelling is refused" (seed: Int) {
   var rng = random.new(seed)
   name = each("Café", "Αθήνα", "Team1", "הפועל")
-  (first, second) = (respelled(name, edit rng), respelled(name, edit rng))
+  first = respelled(name, edit rng)
+  second = if rng.chance(0.1) { first + " " } else { respelled(name, edit rng) }
   file = "Oak v {first}\nElm v Oak\n{second} v Elm\nAsh v {second}"
   if unicode.words(first) == unicode.words(second) {
     expect Tournament.read(file).names.size == 4
