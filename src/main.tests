@@ -309,6 +309,28 @@ test "a second spelling of a name, or one that can't be seen, is refused" with s
   with_tool(() => expect_refusal(results, message))
 }
 
+test "a comment ends with its line, and a name may have a # in a later word" with scenarios {
+  with_tool(() => {
+    commented = "\u{feff}#March\nOak 1-0 Elm\n# Oak 9-9 Elm\nElm 2-0 Team #1\n"
+      + "\u{feff}# April, the last round\rTeam #1 3-1 Oak\n"
+    expect page_from(commented, "--seed 1")
+      == page_from("Oak 1-0 Elm\nElm 2-0 Team #1\nTeam #1 3-1 Oak\n", "--seed 1")
+  })
+}
+
+test "a match isn't taken for a comment, or a comment for a name" with scenarios {
+  (results, message) = each(
+    ("Ash 1-1 Elm\n#1 Club 3-0 Oak\nOak 1-0 Ash\n", "line 2: a name can't start with #"),
+    ("Ash 1-1 Elm\nOak 0-3 #1 Club\nOak 1-0 Ash\n", "line 2: a name can't start with #"),
+    ("Oak 1-0 Elm\nElm 2-0 Ash\nAsh 1-1 Oak # replay\n", "line 3: a name can't have # as a word"),
+    (
+      "# Week 1\u{2028}Ash 3-1 Elm\r\nOak 1-0 Elm\n\u{feff}Elm 2-0 Ash\n",
+      "line 4: these two teams are already",
+    ),
+  )
+  with_tool(() => expect_refusal(results, message))
+}
+
 test "options that don't go with --results are refused" with scenarios {
   (arguments, message) = each(
     ("--teams 4", "--teams"),
