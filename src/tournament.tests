@@ -214,3 +214,56 @@ test "any other difference makes another team" {
   )
   expect Tournament.read("{one} v {other}\nAsh v {one}").names.size == 3
 }
+
+const hash_words: List<Text> = ["#", "##", "#1", "1#", "Oak"]
+
+// Every name of one or two of those words.
+const hash_names =
+  hash_words + hash_words.flat_map(first => hash_words.map(second => "{first} {second}"))
+
+test "a line with a result is a match either way round, or is refused, or is plainly a comment" {
+  name = hash_names[each(0..hash_names.size)]
+  (ahead, behind, score) = each(("3-1", "1–3", "3-1"), ("v", "v", "-"))
+  others = "Yew v Zed\n"
+  (leading, trailing) = ("{others} {name} {ahead} Yew", "{others}Yew {behind} {name}")
+  words = name.words().list()
+  if words[0] == "#" or words[0] == "##" {
+    expect Tournament.read("{leading}\nAsh v Yew") == Tournament.read("{others}Ash v Yew")
+    expect fault_in(trailing)?.line == 2
+  } else if words[0] == "#1" or words.has("#") {
+    expect fault_in(leading)?.line == 2 and fault_in(trailing)?.line == 2
+  } else {
+    read = Tournament.read(leading)
+    expect read.names == [name, "Yew", "Zed"] and read.results == matches_of(3, "{score} - -")
+    expect Tournament.read(trailing) == read
+  }
+}
+
+test "a line that starts with # and has no result is a comment" {
+  for comment in hash_names.filter(name => name.starts_with("#")) {
+    expect Tournament.read("A v B\n{comment} V 1 - 0\nA v C") == Tournament.read("A v B\nA v C")
+  }
+}
+
+const endings: List<Text> = ["\n", "\r\n", "\r", "\u{b}", "\u{c}", "\u{85}", "\u{2028}", "\u{2029}"]
+
+test "every kind of line ending ends a comment or a match, and counts as one line" (seed: Int) {
+  var rng = random.new(seed), file = ""
+  var lines: List<Text> = ["Oak 1-0 Elm", "Ash 2-2 Oak", "Elm 0-3 Ash", "# Elm v Yew", "#May", " "]
+  rng.shuffle(edit lines)
+  for line in lines { file += line + endings[rng.below(endings.size)] }
+
+  expect Tournament.read(file) == Tournament.read("Oak 1-0 Elm\nAsh 2-2 Oak\nElm 0-3 Ash")
+  expect fault_in(file + "Elm v Oak") == BadFile { line: 7, problem: :pair_repeated }
+  latin1: List<u8> = [0xe9]
+  expect fault_in(concat([file, latin1])) == BadFile { line: 7, problem: :not_utf8 }
+}
+
+test "two line endings in a row count as two, unless they're CR and LF" {
+  for first in endings {
+    for second in endings {
+      line = if first == "\r" and second == "\n" { 2 } else { 3 }
+      expect fault_in("{first}{second}nonsense") == BadFile { line, problem: :no_score }
+    }
+  }
+}
