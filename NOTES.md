@@ -38,6 +38,7 @@ These are about `--hint`. Each has the answer that the program gives today.
 16. A hint is true, and follows from what a reader can see in the puzzle.
 17. A number gives the same table, given results and key with or without `--hint`.
 18. One team never becomes two through case, spaces, punctuation or invisible characters.
+19. A line with a score or `v` is only skipped if its first word is nothing but `#` signs.
 
 ## Other rules
 - A win earns 3 points and a draw earns 1. There's no home advantage.

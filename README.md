@@ -63,7 +63,13 @@ The file is UTF-8, with a line for each match:
 
 - A line is a name, a score and a name, parted by spaces. `v` in place of the score means not played,
   and so does leaving a pair out. No word of a name may be `v`, or look like a score.
-- Blank lines and those that start with `#` are skipped.
+- Blank lines are skipped, and so are comments, which start with `#`. But if such a line has a score
+  or `v`, it's refused unless its first word is nothing but `#` signs. So `# Oak 1-0 Elm` and `#March`
+  are comments, and `#1 Club 3-0 Oak` is refused.
+- A name can't start with `#`, or have `#` as a word by itself, so a comment needs its own line.
+  `Team #1` is a valid name.
+- A line ends at a line feed, a carriage return, a vertical tab, a form feed, U+0085, U+2028 or U+2029.
+  CRLF is one ending.
 - A byte-order mark is skipped wherever it stands, so files can be joined.
 - There are 3 to 5 teams, and a side scores 0 to 20. A name has at most 24 characters, something
   visible, and no control characters.
@@ -72,8 +78,9 @@ The file is UTF-8, with a line for each match:
 - The message for a bad file gives the first line at fault, and the reason. For two names that are
   alike, that's the first line with the second spelling.
 
-**Check the page's list of teams.** Any other difference makes another team, as with `Oak (aet)` beside
-`Oak`, `(1-0) Elm` beside `Elm`, or `Işık` beside `IŞIK`. A heading such as `Home v Away` makes two.
+**Check the page's list of teams.** Any other difference makes another team, as with `Oak (aet)` or
+`Oak #replay` beside `Oak`, `(1-0) Elm` beside `Elm`, or `Işık` beside `IŞIK`. A heading such as
+`Home v Away` makes two.
 
 Most real tables don't settle their results. So the puzzle may give some played matches, with the
 score already in its grid, and the key marks those "(given)". None of them could be left out, but

@@ -18,6 +18,8 @@ pub table Problem | message: LogLine {
   several_scores  | "only one word of a line may be a score or v"
   no_name         | "expected a name on each side of the score or v"
   too_many_goals  | "a side scores from 0 to 20"
+  hash_first      | "a name can't start with #, and a comment with a score or v needs a space after its #"
+  hash_as_word    | "a name can't have # as a word, and a comment needs a line of its own"
   name_too_long   | "a name has at most 24 characters"
   control_in_name | "a name can't have control characters"
   name_invisible  | "a name has to have something visible in it"
@@ -41,10 +43,10 @@ pub BadFile is Shown {
 data Listing { first: Text, second: Text, score: Score? }
 
 pub fn Tournament.read(file: [u8]) -> Tournament {
-  var names = List<Text>(), listings = List<Listing>(), number = 0
-  for line in file.split('\n') {
+  var names = List<Text>(), listings = List<Listing>(), number = 0, at = 0
+  while at < file.size {
     number += 1
-    add_line(line, edit names, edit listings) catch problem {
+    add_line(read_line(file, edit at), edit names, edit listings) catch problem {
       fail BadFile { line: number, problem }
     }
   }
@@ -59,10 +61,41 @@ pub fn Tournament.read(file: [u8]) -> Tournament {
   Tournament { names, results }
 }
 
-fn add_line(line: [u8], edit names: List<Text>, edit listings: List<Listing>) {
-  text = (line.utf8() else fail Problem.not_utf8).replace("\u{feff}", "")
-  words = unicode.words(text)
-  if words.is_empty() or words[0].starts_with("#") { return }
+const byte_order_mark: Char = '\u{feff}'
+
+// Returns the line that starts at `at`, without any byte-order marks, and moves past its ending.
+fn read_line(file: [u8], edit at: Int) -> Text {
+  var line = ""
+  while at < file.size {
+    (character, size) = file.decode_char(at) else fail Problem.not_utf8
+    at += size
+    if character == '\r' {
+      while skip(byte_order_mark, file, edit at) {}
+      _ = skip('\n', file, edit at)
+    }
+
+    if character is '\n' | '\r' | '\u{b}' | '\u{c}' | '\u{85}' | '\u{2028}' | '\u{2029}' { break }
+    if character != byte_order_mark { line.push_char(character) }
+  }
+
+  line
+}
+
+// Moves past `wanted` if it comes next, and says whether it did.
+fn skip(wanted: Char, file: [u8], edit at: Int) -> Bool {
+  (character, size) = file.decode_char(at) else return false
+  if character == wanted { at += size }
+  character == wanted
+}
+
+fn add_line(line: Str, edit names: List<Text>, edit listings: List<Listing>) {
+  words = unicode.words(line)
+  if words.is_empty() { return }
+  if words[0].starts_with("#") {
+    // A line such as "#1 Club 3-0 Oak" may be meant as a match, so it can't just be skipped.
+    if words.any(is_result) and words[0].chars.any(sign => sign != '#') { fail Problem.hash_first }
+    return
+  }
 
   listing = read_listing(words)
   add_team(listing.first, edit names)
@@ -132,6 +165,8 @@ fn read_goals(digits: Str) -> Goals {
 fn read_name(words: [Str]) -> Text {
   name = words.join(" ")
   if name.is_empty() { fail Problem.no_name }
+  if words.has("#") { fail Problem.hash_as_word }
+  if name.starts_with("#") { fail Problem.hash_first }
   if name.char_count() > longest_name { fail Problem.name_too_long }
   if name.chars.any(is_control) { fail Problem.control_in_name }
   if name.chars.all(is_invisible) { fail Problem.name_invisible }

@@ -40,7 +40,7 @@ test "a name may be anything that isn't a score or v" {
     "1–2-3",
     "1—0",
     "vv",
-    "#1 Fans",
+    "Fans #1",
     "<b>&[*",
     "é".repeat(24),
   )
@@ -63,6 +63,9 @@ test "a bad file is refused at its first line at fault" {
     ("Class 21-22 1-0 Ash", :several_scores),
     ("1-0 Ash", :no_name),
     ("Ash v", :no_name),
+    ("#Season 2026-27", :hash_first),
+    ("Ash v ## Oak", :hash_first),
+    ("Ash 1-1 Oak # the replay, after extra time", :hash_as_word),
     ("Ash 21-0 Oak", :too_many_goals),
     ("Ash 0–99999999999999999999 Oak", :too_many_goals),
     ("Wolverhampton Grammar XII v Oak", :name_too_long),
