@@ -261,6 +261,15 @@ test "a name that's written from right to left can't turn a score round" with sc
   })
 }
 
+const kings_cup = "King's 1-0 Mönchengladbach\nپرسپولیس 2-1 საბურთალო\nKing's 0-0 الزمالك\n"
+
+test "a name that ends in 's gets no second one" with scenarios {
+  with_tool(() => {
+    words = words_on(page_from(kings_cup, "--seed 1"))
+    expect words.has("King&#39;s games") and not words.any(word => word.contains("s’s"))
+  })
+}
+
 test "a page depends on the matches and the number, and not on how they're listed" with scenarios {
   with_tool(() => {
     first = page_from("Oak 2-1 Elm\nElm 0-3 Ash\n", "--seed 5")
