@@ -1,4 +1,5 @@
 // These tests run the real main on a simulated machine.
+import unicode
 import server/scenarios { CommandResult, read_file, run_command, write_file }
 
 fn with_tool(scene: fn()) { scenarios.run(main, autostart: false, scene) }
@@ -267,6 +268,33 @@ test "a name that ends in 's gets no second one" with scenarios {
   with_tool(() => {
     words = words_on(page_from(kings_cup, "--seed 1"))
     expect words.has("King&#39;s games") and not words.any(word => word.contains("s’s"))
+  })
+}
+
+test "every heading gives a name ’s, unless it ends in an apostrophe or in one and s"
+    with scenarios {
+  stem = each("Elm", "אלון")
+  (endings, suffix) = each(
+    (["'", "’", "'s"], ""),
+    (["’s", "'S", "’S"], ""),
+    (["s'", "'s\u{200b}", "'s's"], ""),
+    (["s", "S", "'t"], "’s"),
+    (["'ss", "'s XI", "' s"], "’s"),
+  )
+  names = List.filled_by(3, at => "{stem} {at}{endings[at]}")
+  with_tool(() => {
+    results = "{names[0]} 1-0 {names[1]}\n{names[1]} 2-0 {names[2]}\n{names[2]} 3-1 {names[0]}"
+    words = words_on(page_from(results, "--seed 1 --show key"))
+      .map(line => unicode.split_where(line, character => character.is_unsafe_to_print()).join(""))
+      .map(line => line.replace("&#39;", "'"))
+    var headings = List<Text>()
+    for at, word in words {
+      if word.strip_suffix(".")?.to_int() is not none { headings.push(words[at + 1]) }
+    }
+
+    counts = names.map(name => headings.count(heading => heading.starts_with("{name}{suffix} ")))
+    expect not counts.has(0)
+    expect counts.sum() + headings.count(heading => heading == "The whole league") == headings.size
   })
 }
 

@@ -28,6 +28,15 @@ def squeezed(text):
     return re.sub(r"\s", "", text)
 
 
+def renamed(text, names):
+    """Puts these names in place of the plain ones. One like King's or Rovers' takes no further ’s."""
+    def replacement(found):
+        name = names[NAMES.index(found[1])]
+        return name if re.search("['’][sS]?$", name) else name + found[2]
+
+    return re.sub(f"({'|'.join(NAMES)})((?:’s)?)", replacement, text)
+
+
 def writing(svg):
     """All the words on a page in the order that they're drawn, however their lines are broken."""
     return squeezed("".join(shape.text for shape in xml.fromstring(svg) if tag(shape) == "text"))
@@ -51,8 +60,7 @@ def check_names(season, names, seed=4):
     for half, *options in (["puzzle"], ["puzzle", "--hint"], ["key"]):
         page = make_page(season, seed, "--show", half, *options, names=names)
         plain = writing(make_page(season, seed, "--show", half, *options))
-        renamed = re.sub("|".join(NAMES), lambda found: names[NAMES.index(found[0])], plain)
-        assert writing(page) == squeezed(renamed)
+        assert writing(page) == squeezed(renamed(plain, names))
         check_places(page)
         if half == "puzzle":
             assert int(xml.fromstring(page).get("height")) <= A4_HEIGHT
