@@ -9,7 +9,7 @@ import subprocess
 import zlib
 
 from own_names import LEAGUES
-from own_results import make_page, pairs_of
+from own_results import NAMES, make_page, pairs_of
 
 
 def invented_page(seed):
@@ -18,15 +18,16 @@ def invented_page(seed):
     return subprocess.run(command, check=True, capture_output=True).stdout
 
 
-def own_page(seed):
+def own_page(seed, leagues):
     def pick(count, *what):
         return hashlib.sha256(repr((seed, what)).encode()).digest()[0] % count
 
     choices = [2, 4, 7, 21][seed % 4]
     season = {pair: (pick(choices, pair, "home"), pick(choices, pair, "away")) if pick(5, pair) else None
               for pair in pairs_of(3 + seed % 3)}
-    return make_page(season, seed, names=LEAGUES[pick(len(LEAGUES))]).encode()
+    return make_page(season, seed, names=leagues[pick(len(leagues))]).encode()
 
 
 assert zlib.crc32(b"".join(map(invented_page, range(80)))) == 0x83cea4af
-assert zlib.crc32(b"".join(map(own_page, range(300)))) == 0xce0244d6
+assert zlib.crc32(b"".join(own_page(seed, [NAMES]) for seed in range(300))) == 0x8efa218c
+assert zlib.crc32(b"".join(own_page(seed, LEAGUES) for seed in range(300))) == 0xce0244d6
