@@ -75,6 +75,8 @@ These are about `--hint`. Each has the answer that the program gives today.
   one is set smaller or wrapped. In the key it's only wrapped, which may lengthen the key by any
   amount. A word is only broken if it's too wide for a line by itself. In the steps, a name that's
   written from right to left is followed by an invisible mark, which keeps a score the right way round.
+- In a step's heading, a name gets no ’s if it already ends in an apostrophe (' or ’), or in one and
+  then s or S. Invisible characters after that don't count.
 - A given result is written in the puzzle's grid, and the introduction says so. In the key's grid it's
   in bold with the word "given", and a step that uses it says "(given)".
 - `--hint` prints "Hint:" and the sentences of the key's earliest step that cites no other and keeps

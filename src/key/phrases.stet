@@ -1,4 +1,5 @@
 // Says facts in English. A phrase follows a team's name, as in "Ashby drew with Brill".
+import unicode
 import ../league { Score }
 import ./ranges { Range, at_least, at_most }
 import ./records { Stat }
@@ -8,6 +9,13 @@ pub fn listed(items: [Text], conjunction: Str = "and") -> Text {
   last = items.last() else panic("a sentence has something to list")
   if items.size == 1 { return last }
   "{items[..items.size - 1].join(", ")} {conjunction} {last}"
+}
+
+// A name such as "King's" or "Rovers'" is left as it is, even with invisible marks after it.
+pub fn possessive(name: Str) -> Text {
+  (visible, _) = unicode.split_suffix_where(name, unicode.is_default_ignorable)
+  stem = visible.strip_suffix("s") else visible.strip_suffix("S") else visible
+  if stem.ends_with("'") or stem.ends_with("’") { name } else { "{name}’s" }
 }
 
 pub fn about_entry(stat: Stat, range: Range) -> Text {

@@ -2,7 +2,7 @@
 import ../league { Match, Score, Team }
 import ./chain { Step }
 import ./facts { Fact, Knowledge, Quantity, share }
-import ./phrases { about_entry, about_matches, about_score, listed }
+import ./phrases { about_entry, about_matches, about_score, listed, possessive }
 import ./ranges { Range, exactly }
 import ./records { Stat }
 import ./rules { Rule }
@@ -52,8 +52,8 @@ fn Teller.paragraph(edit self, step: Step, number: Int) -> Paragraph {
 fn Teller.introduction(self, rule: Rule) -> (Text, Text) {
   everyone = "The whole league"
   match rule {
-    :row(team) => ("{@names[team]}’s row", "")
-    :total(team, stat) => ("{@names[team]}’s {stat.plural}", "")
+    :row(team) => ("{possessive(@names[team])} row", "")
+    :total(team, stat) => ("{possessive(@names[team])} {stat.plural}", "")
     :balance(one, other) => (everyone, "There are as many {one.plural} as {other.plural}. ")
     :differences => (everyone, "The goal differences add up to 0. ")
     :even(stat) =>
