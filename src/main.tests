@@ -271,6 +271,18 @@ test "a name that ends in 's gets no second one" with scenarios {
   })
 }
 
+test "a word that fits its column is whole in both grids" with scenarios {
+  name = each("Mönchengladbach", "پرسپولیس", "საბურთალო", "الزمالك")
+  with_tool(() => {
+    words = words_on(page_from(kings_cup, "--seed 1"))
+    headings = List.filled_by(words.size - 1, at => {
+      if words[at] == "v" { "v {words[at + 1]}" } else { words[at] }
+    })
+
+    expect headings.count(heading => heading.starts_with("v ") and heading.contains(name)) == 2
+  })
+}
+
 test "every heading gives a name ’s, unless it ends in an apostrophe or in one and s"
     with scenarios {
   stem = each("Elm", "אלון")
