@@ -87,6 +87,15 @@ score already in its grid, and the key marks those "(given)". None of them could
 another choice may need fewer. The number picks what's given and what's smudged, so try several. That
 also helps if a key is long: with many high, close scores, one can reach 100 steps.
 
+A long name is wrapped at its spaces, and a word is only broken if it's too wide for a line. With five
+teams, a grid's column has room for 111 pixels, and Mönchengladbach takes 105. But the program can't
+see your fonts, so **widths are only estimated**:
+- Latin, Greek, Cyrillic, Armenian, Georgian, Hebrew and Arabic letters were measured in Chromium, with
+  Liberation Sans (as wide as Arial) and DejaVu Sans. A word that takes over nine tenths of its room
+  may still be broken.
+- Other scripts and emoji are guessed, mostly on the wide side, so their words may be broken sooner.
+- A few very wide signs could run over, and so could letters that your browser takes from a wider font.
+
 The same matches and number make the same page, in whatever order they're listed. So keep the file as
 it is until the key is printed, and put later matches in a copy. `-o` can't name the file itself.
 
@@ -182,14 +191,17 @@ things stand on them. It solves each table by its own search, and shares no code
 - That the liveliest of eight puzzles is printed, and that no team scores more than six in a match.
 - That a puzzle is found at all, and without a panic. Seasons are played until one will do.
 
-With `--results` (src/tournament.tests, test/own_results.py, test/own_names.py and test/same_pages.py):
+With `--results` (src/tournament.tests, test/own_results.py, test/own_names.py, test/same_pages.py and
+test/drawn_*.py):
 - Reading the file, each reason to refuse one, and that the order of its lines makes no difference.
 - The checks of the English and the page above, on about 30 seasons. A step says "(given)" of just the
   given results, and each of the others is announced once. The puzzle's grid has no other score.
 - That each given result is needed and the smudging goes as far as it can, by a separate model of the
   key's kinds of step.
 - That long or awkward names are printed whole, that nothing overlaps and that the puzzle fits A4.
-  Widths are estimated, so a few very wide signs, or an unusual font, could still run over.
+  That goes by estimated widths.
+- That a word which takes up to nine tenths of its room in Chromium isn't broken, and that a wider one
+  stays in its column, for words drawn from the measured alphabets. This is skipped without Chromium.
 - That 300 pages are byte for byte the same in a later build, as are 80 invented ones.
 - That a valid file makes a puzzle, without a panic and within ten seconds.
 

@@ -1,5 +1,6 @@
 // Breaks text into lines, which SVG doesn't do.
 import unicode
+import ./widths
 
 const narrow = ascii_set(" .,;:[]ijlftI")
 const wide = ascii_set("mwM%")
@@ -52,6 +53,12 @@ pub fn Measure.fits(self, line: Str) -> Bool {
   line.char_list().sum(character => width_of(character) + extra) * @font_size <= @width * 100
 }
 
+// `fits` leaves room to spare, which only moves a word to the next line. Cutting one is worse, so
+// that takes a closer look.
+fn Measure.needs_cutting(self, word: Str) -> Bool {
+  not @fits(word) and widths.of(word, width_of) * @font_size > @width * 100
+}
+
 // Fills each line with as many words as fit. A citation such as "[3, 7]" stays with the word before
 // it, and a word stays whole, unless that's too wide for a line by itself.
 pub fn lines(text: Str, measure: Measure) -> List<Text> {
@@ -60,8 +67,10 @@ pub fn lines(text: Str, measure: Measure) -> List<Text> {
     for word in if measure.fits(run) { [run[..]] } else { run.words().list() } {
       if edit filled.last() is some(line) and measure.fits("{line} {word}") {
         line.add(" {word}")
-      } else {
+      } else if measure.needs_cutting(word) {
         filled.append(pieces(word, measure))
+      } else {
+        filled.push(word)
       }
     }
   }

@@ -17,10 +17,29 @@ test "a word is only cut if it's too wide for a line, and keeps its accents" {
   expect lines("e\u{301}".repeat(3), room(12)) == ["e\u{301}e\u{301}", "e\u{301}"]
 }
 
+test "a word that fits is whole, even without room to spare" {
+  column = Measure { width: 111, font_size: 12, is_bold: true }
+  word = each(
+    "Mönchengladbach",
+    "Mönchen\u{ad}gladbach",
+    "Днепропетровск",
+    "الإسماعيلي",
+    "საბურთალო",
+    "เชียงรายยูไนเต็ด",
+    "तिरुवनंतपुरम",
+    "東".repeat(9),
+  )
+  expect lines("v {word} XI", column) == ["v", word, "XI"]
+  expect lines(word.repeat(3), column).size > 1
+}
+
 test "every line fits, and nothing is lost" (words: List<Text>, is_bold: Bool) {
   text = unicode.words(words.join(" ")).join(" ")
   measure = Measure { ..room(60), is_bold }
   wrapped = lines(text, measure)
-  expect wrapped.all(line => measure.fits(line))
+  for line in wrapped {
+    expect if line.has(' ') { measure.fits(line) } else { not measure.needs_cutting(line) }
+  }
+
   expect wrapped.join("").replace(" ", "") == text.replace(" ", "")
 }

@@ -14,12 +14,16 @@ def letters(first, last):
     return [chr(code) for code in range(first, last + 1) if chr(code).isalpha()]
 
 
+# The fonts lack the letters in these gaps, so Chromium can't give their widths.
+ARMENIAN = letters(0x531, 0x556) + letters(0x561, 0x586)
+ARABIC = letters(0x621, 0x63a) + letters(0x641, 0x64a)
+
 ALPHABETS = [
     string.ascii_lowercase, string.ascii_uppercase, string.ascii_letters + "0123456789.'’&()/",
     letters(0xc0, 0x17f), letters(0x1ea0, 0x1ef9), "aeinrstșțəɛɔ\u00ad\u0301",  # Latin with accents
     letters(0x386, 0x3ce), letters(0x400, 0x45f), letters(0x490, 0x4e9),  # Greek and Cyrillic
-    letters(0x531, 0x586), letters(0x10d0, 0x10f0), letters(0x5d0, 0x5ea),  # Armenian, Georgian, Hebrew
-    letters(0x621, 0x64a), letters(0x627, 0x648) + list("پچژکگی\u064e\u200c"),  # Arabic and Persian
+    ARMENIAN, letters(0x10d0, 0x10f0), letters(0x5d0, 0x5ea),  # with Georgian and Hebrew
+    ARABIC, ARABIC + list("پچژکگی\u064e\u200c"),  # Arabic and Persian
 ]
 
 # A season for each size of league, and the pixels that a column's heading has.

@@ -24,6 +24,7 @@ WIDTHS = {character: width for width, characters in {
     667: "ABEKPSVXY", 722: "wCDHNRU", 778: "GOQ", 833: "mM", 944: "W", 1000: "→東",
     0: "\u0301", 889: "%", 930: "Щ", 1015: "@", 1250: "⚽",
 }.items() for character in characters}
+NO_WIDER_IN_BOLD = "東@"
 
 # Anything else could move or hide a shape, or carry an answer that doesn't show.
 ATTRIBUTES = {
@@ -41,8 +42,9 @@ def place(shape):
     x, y = float(shape.get("x", 0)), float(shape.get("y", 0))
     if tag(shape) == "text":
         size = float(shape.get("font-size"))
-        width = sum(WIDTHS.get(character, 556) for character in shape.text) * size / 1000
-        width *= 1.1 if shape.get("font-weight") == "bold" else 1
+        boldness = 1.1 if shape.get("font-weight") == "bold" else 1
+        width = sum(WIDTHS.get(character, 556) * (1 if character in NO_WIDER_IN_BOLD else boldness)
+                    for character in shape.text) * size / 1000
         left = x - width * {"start": 0, "middle": 0.5, "end": 1}[shape.get("text-anchor")]
         return Mark(shape.text, left, y - 0.8 * size, left + width, y + 0.2 * size, size)
     if tag(shape) == "g":

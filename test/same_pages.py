@@ -30,4 +30,4 @@ def own_page(seed, leagues):
 
 assert zlib.crc32(b"".join(map(invented_page, range(80)))) == 0x83cea4af
 assert zlib.crc32(b"".join(own_page(seed, [NAMES]) for seed in range(300))) == 0x8efa218c
-assert zlib.crc32(b"".join(own_page(seed, LEAGUES) for seed in range(300))) == 0x8f6d6b8d
+assert zlib.crc32(b"".join(own_page(seed, LEAGUES) for seed in range(300))) == 0xbc77fd16
