@@ -34,6 +34,16 @@ def evaluate(body, expression):
     return json.loads(html.unescape(re.search("<body>(.*)</body>", page, re.DOTALL)[1]))
 
 
+def orders_in(svgs):
+    """For each text of these pictures, the offsets of its characters from left to right."""
+    keep_spaces = "<style>text { white-space: pre }</style>"  # Or else the offsets would shift.
+    return evaluate(keep_spaces + "".join(svgs), """[...document.querySelectorAll('text')].map(text => {
+        const middles = [...text.textContent].map((_, at) => text.getExtentOfChar(at))
+            .map(box => box.x + box.width / 2)
+        return [...middles.keys()].sort((one, other) => middles[one] - middles[other])
+    })""")
+
+
 def widths_of(words, font_size, weight="bold"):
     texts = "".join(f"<text>{html.escape(word)}</text>" for word in words)
     return evaluate(f'<svg font-family="{FONTS}" font-size="{font_size}" font-weight="{weight}">{texts}</svg>',
