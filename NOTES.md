@@ -73,8 +73,9 @@ These are about `--hint`. Each has the answer that the program gives today.
 - `-o` may not name the results file, since the season would be lost. That's refused with exit 2.
 - My own names are printed whole, as typed, with one space between words. In the puzzle's half a long
   one is set smaller or wrapped. In the key it's only wrapped, which may lengthen the key by any
-  amount. A word is only broken if it's too wide for a line by itself. In the steps, a name that's
-  written from right to left is followed by an invisible mark, which keeps a score the right way round.
+  amount. A word is only broken if it's too wide for a line by itself.
+- Everywhere on the page, a name runs in the direction of its first letter, or from left to right if it
+  has none. Each score is still the right way round. Invisible marks around the name see to both.
 - In a step's heading, a name gets no ’s if it already ends in an apostrophe (' or ’), or in one and
   then s or S. Invisible characters after that don't count.
 - A given result is written in the puzzle's grid, and the introduction says so. In the key's grid it's

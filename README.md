@@ -202,7 +202,9 @@ test/drawn_*.py):
   That goes by estimated widths.
 - That a word which takes up to nine tenths of its room in Chromium isn't broken, and that a wider one
   stays in its column, for words drawn from the measured alphabets. This is skipped without Chromium.
-- That 300 pages are byte for byte the same in a later build, as are 80 invented ones.
+- That in Chromium each name runs in the direction of its first letter, and each score is the right way
+  round, with wrapped names and in hints too. This is also skipped without Chromium.
+- That 600 pages are byte for byte the same in a later build, as are 80 invented ones.
 - That a valid file makes a puzzle, without a panic and within ten seconds.
 
 With `--hint` (src/hint.tests, test/hints.py and test/own_names.py):

@@ -257,8 +257,8 @@ test "five teams with long names and high scores make a puzzle that fits A4" wit
 test "a name that's written from right to left can't turn a score round" with scenarios {
   with_tool(() => {
     page_text = page_from("הפועל 4-1 مصر\nمصر v Café", "--seed 1")
-    expect page_text.contains("→ הפועל\u{200e} 4–1 مصر\u{200e}")
-    expect page_text.contains(">הפועל<") and not page_text.contains("Café\u{200e}")
+    expect page_text.contains("→ \u{2067}הפועל\u{2069}\u{200e} 4–1 \u{2067}مصر\u{2069}\u{200e}")
+    expect page_text.contains(">\u{2067}הפועל\u{2069}<") and not page_text.contains("Café\u{200e}")
   })
 }
 

@@ -1,6 +1,7 @@
 // Lays out an issue as an SVG page.
 import random
 import ./columns
+import ./direction
 import ./hint
 import ./ink
 import ./issue { Issue }
@@ -157,7 +158,7 @@ fn draw_key(edit sheet: Sheet, issue: Issue) {
 }
 
 fn names_in_steps(clubs: [Club]) -> List<Text> {
-  clubs.map(club => svg.in_sentence(club.short_name))
+  clubs.map(club => direction.in_sentence(club.short_name))
 }
 
 fn draw_masthead(edit sheet: Sheet, words: Str, seed: Int) {
@@ -201,7 +202,7 @@ fn write_in_row(edit sheet: Sheet, x: Int, height: Int, words: Str, style: Style
 }
 
 fn row_labels(clubs: [Club], scale: Scale) -> List<Label> {
-  label.fit(clubs.map(club => club.name), Room {
+  label.fit(clubs.map(club => direction.of_name(club.name)), Room {
     width: name_width - name_indent - 6,
     font_size: scale.name_size,
     max_height: scale.max_row_height,
@@ -267,7 +268,8 @@ fn draw_restored_table(edit sheet: Sheet, clubs: [Club], solved: Puzzle) {
 // A staircase with a place for each two teams, which is blank unless `given` or `answers` has their
 // match.
 fn draw_grid(edit sheet: Sheet, clubs: [Club], scale: Scale, given: [Match], answers: [Match]) {
-  step = draw_band(edit sheet, clubs[1..].map(club => "v {club.short_name}"), scale)
+  headings = clubs[1..].map(club => "v {direction.of_name(club.short_name)}")
+  step = draw_band(edit sheet, headings, scale)
   names = row_labels(clubs, scale)
   for home in 0..clubs.size - 1 {
     height = start_row(edit sheet, home, names[home], scale)

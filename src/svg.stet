@@ -61,15 +61,3 @@ pub fn Sheet.document(self, title: Str) -> Text {
     """
   page.xml()
 }
-
-// A name that's written from right to left would take the score after it along, and show 4–1 as
-// 1–4. An invisible left-to-right mark stops that.
-pub fn in_sentence(name: Str) -> Text {
-  if name.chars.any(is_right_to_left) { "{name}\u{200e}" } else { name }
-}
-
-// The blocks that Unicode keeps for such scripts.
-fn is_right_to_left(character: Char) -> Bool {
-  Int(character) is 0x590..=0x8ff | 0xfb1d..=0xfdff | 0xfe70..=0xfefc | 0x10800..=0x10fff
-    | 0x1e800..=0x1efff
-}

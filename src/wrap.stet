@@ -1,5 +1,6 @@
 // Breaks text into lines, which SVG doesn't do.
 import unicode
+import ./direction
 import ./widths
 
 const narrow = ascii_set(" .,;:[]ijlftI")
@@ -50,7 +51,8 @@ pub data Measure { width: Int, font_size: Int, is_bold: Bool = false }
 
 pub fn Measure.fits(self, line: Str) -> Bool {
   extra = if @is_bold { bold_extra } else { 0 }
-  line.char_list().sum(character => width_of(character) + extra) * @font_size <= @width * 100
+  drawn = line.chars.filter(character => not direction.is_isolating(character))
+  drawn.sum(character => width_of(character) + extra) * @font_size <= @width * 100
 }
 
 // `fits` leaves room to spare, which only moves a word to the next line. Cutting one is worse, so
@@ -75,6 +77,7 @@ pub fn lines(text: Str, measure: Measure) -> List<Text> {
     }
   }
 
+  direction.carry_over(edit filled)
   filled
 }
 

@@ -41,5 +41,10 @@ test "every line fits, and nothing is lost" (words: List<Text>, is_bold: Bool) {
     expect if line.has(' ') { measure.fits(line) } else { not measure.needs_cutting(line) }
   }
 
-  expect wrapped.join("").replace(" ", "") == text.replace(" ", "")
+  expect squeezed(wrapped.join("")) == squeezed(text)
+}
+
+// Wrapping drops spaces, and adds the marks that carry a name's direction to the next line.
+fn squeezed(text: Str) -> Text {
+  text.replace(" ", "").replace("\u{2067}", "").replace("\u{2069}", "")
 }
