@@ -1,14 +1,7 @@
 # Notes
 
 ## Open questions about the spec
-These are about `--hint`. Each has the answer that the program gives today.
-- May a hint give away a smudged number or a result? The earliest step that cites no other often
-  does, as in "Dale took 6 points. So they won 2 games." Rule 7 forbids that, so such a step won't do,
-  and the hint is a later one, or "none this time".
-- How much may a hint say? It never states a smudged entry's number, a match's score, or that a match
-  wasn't played. It may give a limit ("won at most 1 game"), a goal difference, who won or drew a
-  match, or one side's goals.
-- Does a step cite another if only its "→" line does? It's taken to, so it's not a hint.
+None.
 
 ## Rules that must always hold
 1. Exactly one set of results fits what I can read in the table and any given results, and it's the
@@ -34,10 +27,11 @@ These are about `--hint`. Each has the answer that the program gives today.
     couldn't be solved by the key's kinds of step. So none is given if the whole table is enough.
 14. Every valid results file makes a puzzle, within ten seconds.
 15. The same matches and number give the same page, in later builds too, whatever the order of the
-    lines or of a line's teams.
+    lines or of a line's teams. So does an invented puzzle's number, with the same options.
 16. A hint is true, and follows from what a reader can see in the puzzle.
 17. A number gives the same table, given results and key with or without `--hint`.
-18. One team never becomes two through case, spaces, punctuation or invisible characters.
+18. One team never becomes two through case, spaces, punctuation or invisible characters. Case goes by
+    Unicode's usual pairs, so the Turkish `Işık` and `IŞIK` are two teams.
 19. A line with a score or `v` is only skipped if its first word is nothing but `#` signs.
 
 ## Other rules
@@ -82,5 +76,9 @@ These are about `--hint`. Each has the answer that the program gives today.
   in bold with the word "given", and a step that uses it says "(given)".
 - `--hint` prints "Hint:" and the sentences of the key's earliest step that cites no other and keeps
   rule 7, word for word, without its number or heading. With no such step, it's "Hint: none this time."
+- A hint never states a smudged entry's number, a match's score, or that a match wasn't played. A step
+  that does, as in "Dale took 6 points. So they won 2 games.", is passed over. A hint may give a limit
+  ("won at most 1 game"), a goal difference, who won or drew a match, or one side's goals.
+- A step cites another even if only its "→" line does, so it's not a hint.
 - A hint stands under the puzzle's grid and above any fold. It wraps within the margins, in type no
   smaller than the steps'. `--hint` changes nothing with `--show key`.

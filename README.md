@@ -70,7 +70,7 @@ The file is UTF-8, with a line for each match:
   `Team #1` is a valid name.
 - A line ends at a line feed, a carriage return, a vertical tab, a form feed, U+0085, U+2028 or U+2029.
   CRLF is one ending.
-- A byte-order mark is skipped wherever it stands, so files can be joined.
+- A byte-order mark is skipped wherever it stands, as in two files that were joined.
 - There are 3 to 5 teams, and a side scores 0 to 20. A name has at most 24 characters, something
   visible, and no control characters.
 - A pair can't be listed twice. Two names can't differ only in case, spaces, punctuation or invisible
@@ -82,10 +82,12 @@ The file is UTF-8, with a line for each match:
 `Oak #replay` beside `Oak`, `(1-0) Elm` beside `Elm`, or `Işık` beside `IŞIK`. A heading such as
 `Home v Away` makes two.
 
+Names are sorted by code point, in lower case, so Étoile follows Zenit.
+
 Most real tables don't settle their results. So the puzzle may give some played matches, with the
 score already in its grid, and the key marks those "(given)". None of them could be left out, but
 another choice may need fewer. The number picks what's given and what's smudged, so try several. That
-also helps if a key is long: with many high, close scores, one can reach 100 steps.
+also helps if a key is long: with many high, close scores, one can pass 100 steps. One had 140.
 
 A long name is wrapped at its spaces, and a word is only broken if it's too wide for a line. With five
 teams, a grid's column has room for 111 pixels, and Mönchengladbach takes 105. But the program can't
@@ -194,6 +196,8 @@ things stand on them. It solves each table by its own search, and shares no code
 With `--results` (src/tournament.tests, test/own_results.py, test/own_names.py, test/same_pages.py and
 test/drawn_*.py):
 - Reading the file, each reason to refuse one, and that the order of its lines makes no difference.
+  That takes in each kind of line ending, and each space, punctuation mark and invisible character.
+- That a heading gives a name ’s unless it ends in an apostrophe, or in one and s.
 - The checks of the English and the page above, on about 30 seasons. A step says "(given)" of just the
   given results, and each of the others is announced once. The puzzle's grid has no other score.
 - That each given result is needed and the smudging goes as far as it can, by a separate model of the

@@ -84,7 +84,7 @@ def random_season(rng):
 
 BIG_LEAGUE = season_of(5, "2-6 4-3 2-2 0-20 7-1 2-3 3-3 5-4 2-5 4-1")
 
-# With the number 412, this has the longest key that a search found, at 100 steps.
+# With the number 412, this has a very long key, of 100 steps.
 LONG_KEY = season_of(5, "v v 20-20 20-20 20-20 20-20 20-20 v 20-20 v")
 
 if __name__ == "__main__":
