@@ -46,5 +46,5 @@ def orders_in(svgs):
 
 def widths_of(words, font_size, weight="bold"):
     texts = "".join(f"<text>{html.escape(word)}</text>" for word in words)
-    return evaluate(f'<svg font-family="{FONTS}" font-size="{font_size}" font-weight="{weight}">{texts}</svg>',
-                    "[...document.querySelectorAll('text')].map(text => text.getComputedTextLength())")
+    svg = f'<svg font-family="{FONTS}" font-size="{font_size}" font-weight="{weight}">{texts}</svg>'
+    return evaluate(svg, "[...document.querySelectorAll('text')].map(text => text.getComputedTextLength())")

@@ -70,7 +70,8 @@ def check_order(season, seed, names):
             piece = [at for at in range(offsets[0], offsets[-1] + 1) if text[at].isprintable()]
             lines[-1].append((piece, owner))
             if owner:
-                alone += f'<text direction="{owner[1]}">{html.escape("".join(text[at] for at in piece))}</text>'
+                words = html.escape("".join(text[at] for at in piece))
+                alone += f'<text direction="{owner[1]}">{words}</text>'
     assert not list(owners)
 
     orders = browser.orders_in([page, f"<svg>{alone}</svg>"])
@@ -96,6 +97,7 @@ if __name__ == "__main__":
     browser.skip_unless_installed()
     check_ends()
     check_order(season_of(3, "v 1-3 2-0"), 1, CLASSES)
-    for names in [sorted(LONG_NAMES, key=str.lower)] + [draw_names(random.Random(seed)) for seed in range(6)]:
+    leagues = [draw_names(random.Random(seed)) for seed in range(6)]
+    for names in [sorted(LONG_NAMES, key=str.lower), *leagues]:
         check_order(BIG_LEAGUE, 9, names)
         check_order(LONG_HINT, 8073, names)

@@ -2,7 +2,6 @@
 """Checks where $PROGRAM breaks words, against the widths that Chromium really gives them."""
 import random
 import string
-import unicodedata
 import xml.etree.ElementTree as xml
 
 import browser
@@ -40,7 +39,7 @@ def draw_words(rng):
     """Returns some words from each alphabet, each as a list of its beginnings with their widths."""
     words = []
     for alphabet in ALPHABETS * 4:
-        first = rng.choice([letter for letter in alphabet if unicodedata.category(letter) in ("Ll", "Lu", "Lo")])
+        first = rng.choice([letter for letter in alphabet if letter.isalpha()])
         words.append(first + "".join(rng.choices(alphabet, k=23)))
     beginnings = [[word[:size] for size in range(2, 25)] for word in words]
     widths = iter(browser.widths_of(sum(beginnings, []), 12))
