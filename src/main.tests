@@ -4,6 +4,11 @@ import server/scenarios { CommandResult, read_file, run_command, write_file }
 
 fn with_tool(scene: fn()) { scenarios.run(main, autostart: false, scene) }
 
+fn expect_refusal(arguments: Str, exit_code: Int, message: Str) {
+  result = run_command(arguments)
+  expect result.exit_code == exit_code and result.stdout == "" and result.stderr.contains(message)
+}
+
 test "a puzzle's number makes it again, printed or saved" with scenarios {
   with_tool(() => {
     first = run_command("").stdout
@@ -150,9 +155,7 @@ test "a key isn't printed by itself unless its puzzle's number is given" with sc
   arguments = each("--show key", "--played 5 --show key", "--hint --show key")
   with_tool(() => {
     expect run_command("--show puzzle").stdout.contains("smudge")
-
-    result = run_command(arguments)
-    expect result.exit_code == 2 and result.stdout == "" and result.stderr.contains("--seed")
+    expect_refusal(arguments, 2, "--seed")
   })
 }
 
@@ -164,17 +167,13 @@ test "a league that can't be played is refused" with scenarios {
       ("--played 7", "4 teams have only 6 matches"),
       ("--played -1", "--played"),
     ] {
-      result = run_command(arguments)
-      expect result.exit_code == 2 and result.stdout == "" and result.stderr.contains(message)
+      expect_refusal(arguments, 2, message)
     }
   })
 }
 
 test "a page that can't be saved is reported" with scenarios {
-  with_tool(() => {
-    result = run_command("--out missing/page.svg")
-    expect result.exit_code == 1 and result.stderr.contains("no such file or folder")
-  })
+  with_tool(() => expect_refusal("--out missing/page.svg", 1, "no such file or folder"))
 }
 
 const autumn_cup = """
@@ -319,27 +318,41 @@ test "a page depends on the matches and the number, and not on how they're liste
   })
 }
 
-test "a bad or unreadable results file makes no page" with scenarios {
+test "a bad results file makes no page" with scenarios {
   (results, message) = each(
-    (some("Oak 1-0 Elm\n\nAsh 2-2 Oak\nElm 3-1 Oak\n"), "line 4: these two teams are already"),
-    (some("Oak 1-0 Elm\nAsh 21-0 Oak\n"), "line 2: a side scores from 0 to 20"),
-    (some("Oak 1-0 Elm\nAsh 2-0 Elm\nAsh 1-1 oak\n"), "line 3: two names differ only in case"),
-    (some("Oak 1-0 Elm\n"), "--results: there have to be at least 3 teams"),
-    (none, "no such file"),
+    ("Oak 1-0 Elm\n", "--results: there have to be at least 3 teams"),
+    ("Oak 1-0 Elm\nAsh 21-0 Oak\n", "line 2: a side scores from 0 to 20"),
+    ("Oak 1-0 Elm\n\nAsh 2-2 Oak\nElm 3-1 Oak\n", "line 4: these two teams are already"),
+
+    // A name has a second spelling, or can't be seen.
+    ("Oak 1-0 Elm\nAsh 2-0 Elm\nAsh 1-1 oak\n", "line 3: two names differ only in case"),
+    ("Oak 1-0 Elm\nElm 2-0 Ash\u{200b}\nAsh 3-1 Oak\n", "line 3: two names differ only"),
+    ("St Mary's 1-0 Elm\nElm 2-0 Ash\nAsh 3-1 St. Mary’s\n", "line 3: two names differ only"),
+    ("Oak 1-0 Elm\nElm 2-0 \u{200b}\n", "line 2: a name has to have something visible"),
+
+    // A match could be taken for a comment, or a comment for a name.
+    ("Ash 1-1 Elm\n#1 Club 3-0 Oak\nOak 1-0 Ash\n", "line 2: a name can't start with #"),
+    ("Ash 1-1 Elm\nOak 0-3 #1 Club\nOak 1-0 Ash\n", "line 2: a name can't start with #"),
+    ("Oak 1-0 Elm\nElm 2-0 Ash\nAsh 1-1 Oak # replay\n", "line 3: a name can't have # as a word"),
+    (
+      "# Week 1\u{2028}Ash 3-1 Elm\r\nOak 1-0 Elm\n\u{feff}Elm 2-0 Ash\n",
+      "line 4: these two teams are already",
+    ),
   )
-  arguments = each("", "-o page.svg")
+  arguments = each("", "--seed 1", "-o page.svg")
   with_tool(() => {
-    if results is some(text) { write_file("r.txt", text) }
-    result = run_command("--results r.txt {arguments}")
-    expect result.exit_code == 1 and result.stdout == "" and result.stderr.contains(message)
+    write_file("r.txt", results)
+    expect_refusal("--results r.txt {arguments}", 1, message)
     expect read_file("page.svg") is none
   })
 }
 
-fn expect_refusal(results: Str, message: Str) {
-  write_file("r.txt", results)
-  result = run_command("--results r.txt --seed 1")
-  expect result.exit_code == 1 and result.stdout == "" and result.stderr.contains(message)
+test "a results file that can't be read makes no page" with scenarios {
+  arguments = each("", "-o page.svg")
+  with_tool(() => {
+    expect_refusal("--results r.txt {arguments}", 1, "no such file")
+    expect read_file("page.svg") is none
+  })
 }
 
 test "two files can be joined, though each starts with a byte-order mark" with scenarios {
@@ -349,15 +362,6 @@ test "two files can be joined, though each starts with a byte-order mark" with s
   })
 }
 
-test "a second spelling of a name, or one that can't be seen, is refused" with scenarios {
-  (results, message) = each(
-    ("Oak 1-0 Elm\nElm 2-0 Ash\u{200b}\nAsh 3-1 Oak\n", "line 3: two names differ only"),
-    ("St Mary's 1-0 Elm\nElm 2-0 Ash\nAsh 3-1 St. Mary’s\n", "line 3: two names differ only"),
-    ("Oak 1-0 Elm\nElm 2-0 \u{200b}\n", "line 2: a name has to have something visible"),
-  )
-  with_tool(() => expect_refusal(results, message))
-}
-
 test "a comment ends with its line, and a name may have a # in a later word" with scenarios {
   with_tool(() => {
     commented = "\u{feff}#March\nOak 1-0 Elm\n# Oak 9-9 Elm\nElm 2-0 Team #1\n"
@@ -365,19 +369,6 @@ test "a comment ends with its line, and a name may have a # in a later word" wit
     expect page_from(commented, "--seed 1")
       == page_from("Oak 1-0 Elm\nElm 2-0 Team #1\nTeam #1 3-1 Oak\n", "--seed 1")
   })
-}
-
-test "a match isn't taken for a comment, or a comment for a name" with scenarios {
-  (results, message) = each(
-    ("Ash 1-1 Elm\n#1 Club 3-0 Oak\nOak 1-0 Ash\n", "line 2: a name can't start with #"),
-    ("Ash 1-1 Elm\nOak 0-3 #1 Club\nOak 1-0 Ash\n", "line 2: a name can't start with #"),
-    ("Oak 1-0 Elm\nElm 2-0 Ash\nAsh 1-1 Oak # replay\n", "line 3: a name can't have # as a word"),
-    (
-      "# Week 1\u{2028}Ash 3-1 Elm\r\nOak 1-0 Elm\n\u{feff}Elm 2-0 Ash\n",
-      "line 4: these two teams are already",
-    ),
-  )
-  with_tool(() => expect_refusal(results, message))
 }
 
 test "options that don't go with --results are refused" with scenarios {
@@ -390,8 +381,7 @@ test "options that don't go with --results are refused" with scenarios {
   )
   with_tool(() => {
     write_file("r.txt", circle)
-    result = run_command("--results r.txt {arguments}")
-    expect result.exit_code == 2 and result.stdout == "" and result.stderr.contains(message)
+    expect_refusal("--results r.txt {arguments}", 2, message)
     expect read_file("r.txt") == circle
   })
 }
