@@ -20,6 +20,7 @@ test "--hint prints a step under the puzzle" with scenarios {
       "Ashby won no games. So they didn’t beat Brill or Dunton.",
     ),
     ("--teams 3 --played 0 --seed 2", "none this time."),
+    ("--teams 3 --played 0 --seed 2 --show puzzle", "none this time."),
   )
   with_tool(() => {
     expect run_command("{arguments} --hint -o page.svg") == CommandResult {}

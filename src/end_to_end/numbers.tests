@@ -1,5 +1,5 @@
 // A puzzle's number makes the same page again, whole or in halves.
-import server/scenarios { CommandResult, read_file, run_command }
+import server/scenarios { CommandResult, read_file, run_command, write_file }
 import ../main { page_from, with_tool }
 import ./reading { restored_rows, words_on }
 
@@ -11,6 +11,16 @@ test "a puzzle's number makes it again, printed or saved" with scenarios {
     expect run_command("--seed {seed} --out page.svg") == CommandResult {}
     expect read_file("page.svg") == first
     expect run_command("--seed -1").stdout != first
+  })
+}
+
+const kings_key: [u8] = embed "kings_key.svg"
+
+test "a key is printed byte for byte as an earlier build printed it" with scenarios {
+  with_tool(() => {
+    write_file("r.txt", "King's 2-0 Elm\nAsh v Elm\n")
+    expect run_command("--results r.txt --seed 1 --show key")
+      == CommandResult { stdout: kings_key.utf8_lossy() }
   })
 }
 

@@ -17,6 +17,7 @@ test "a league that can't be played is refused" with scenarios {
       ("--teams 2", "must be from 3 to 5"),
       ("--teams 6", "must be from 3 to 5"),
       ("--played 7", "4 teams have only 6 matches"),
+      ("--teams 3 --played 4", "3 teams have only 3 matches"),
       ("--played -1", "--played"),
     ] {
       expect_refusal(arguments, 2, message)
@@ -31,6 +32,7 @@ test "options that don't go with --results are refused" with scenarios {
     ("--played 3", "--played"),
     ("--show key", "--seed"),
     ("-o ./r.txt", "would replace"),
+    ("--seed 1 -o ./r.txt", "would replace"),
   )
   with_tool(() => {
     write_file("r.txt", circle)
@@ -42,6 +44,15 @@ test "options that don't go with --results are refused" with scenarios {
 test "a bad results file makes no page" with scenarios {
   (results, message) = each(
     ("Oak 1-0 Elm\n", "--results: there have to be at least 3 teams"),
+    ("# The final\nOak 1-0 Elm\n", "--results: there have to be at least 3 teams"),
+    (
+      "Ash v Elm\nFir v Oak\nYew v Ash\n\nBox 1-0 Ash\n",
+      "line 5: there can't be more than 5 teams",
+    ),
+    (
+      "Oak 1-0 Elm\nWolverhampton Grammar XII 1-1 Oak\n",
+      "line 2: a name has at most 24 characters",
+    ),
     ("Oak 1-0 Elm\nAsh 21-0 Oak\n", "line 2: a side scores from 0 to 20"),
     ("Oak 1-0 Elm\n\nAsh 2-2 Oak\nElm 3-1 Oak\n", "line 4: these two teams are already"),
 
@@ -77,5 +88,6 @@ test "a results file that can't be read makes no page" with scenarios {
 }
 
 test "a page that can't be saved is reported" with scenarios {
-  with_tool(() => expect_refusal("--out missing/page.svg", 1, "no such file or folder"))
+  arguments = each("--out missing/page.svg", "--seed 1 -o missing/page.svg")
+  with_tool(() => expect_refusal(arguments, 1, "no such file or folder"))
 }
