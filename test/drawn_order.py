@@ -7,8 +7,8 @@ import re
 import unicodedata
 import xml.etree.ElementTree as xml
 
-import browser
-from layout import tag
+from support import browser
+from support.layout import tag
 from own_names import LONG_HINT, renamed, writing
 from own_results import BIG_LEAGUE, NAMES, make_page, season_of
 

@@ -4,8 +4,8 @@ import random
 import string
 import xml.etree.ElementTree as xml
 
-import browser
-from layout import tag
+from support import browser
+from support.layout import tag
 from own_results import NAMES, make_page, season_of
 
 

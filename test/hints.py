@@ -11,12 +11,12 @@ import random
 import subprocess
 import sys
 
-import logic
-from layout import lines_of, read_marks, read_steps, split_at, words_of
+from support import logic
+from support.layout import lines_of, read_marks, read_steps, split_at, words_of
 from own_results import BIG_LEAGUE, make_page, pairs_of, random_season
-from read_the_page import read_puzzle
-from scoring import A, F, P
-from sentences import read_step
+from support.pages import read_puzzle
+from support.scoring import A, F, P
+from support.sentences import read_step
 
 NO_HINT = "Hint: none this time."
 

@@ -3,7 +3,7 @@ import collections
 import math
 import unicodedata
 
-from browser import widths_of
+from support.browser import widths_of
 
 TATWEEL = "\u0640"  # Arabic letters join this from either side.
 NO_GLYPH = "\u0378"

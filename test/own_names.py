@@ -6,7 +6,7 @@ own_results.py checks what a page says with plain names. With others it has to s
 import re
 import xml.etree.ElementTree as xml
 
-from layout import place, read_marks, tag
+from support.layout import place, read_marks, tag
 from own_results import BIG_LEAGUE, LONG_KEY, NAMES, make_page, season_of
 
 A4_HEIGHT, LEFT, RIGHT = 1123, 57, 737

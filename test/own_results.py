@@ -9,11 +9,12 @@ import random
 import subprocess
 import sys
 
-import logic
-from deduction import needs_a_guess
-from layout import lines_of, read_marks, words_of
-from read_the_page import check_key, is_limited, read_puzzle, solutions
-from scoring import earned
+from support import logic
+from support.deduction import needs_a_guess
+from support.layout import lines_of, read_marks, words_of
+from support.pages import check_key, read_puzzle
+from support.scoring import earned
+from support.solver import is_limited, solutions, with_one_more_smudge
 
 NAMES = ["Ash", "Birch", "Cedar", "Deal", "Elm"]
 
@@ -61,10 +62,8 @@ def check_season(season, seed):
         assert needs_a_guess(whole, {other: given[other] for other in given if other != pair})
 
     assert is_limited(table) and not needs_a_guess(table, given)
-    for team, column in itertools.product(range(team_count), range(7)):
-        smudged = [list(row) for row in table]
-        smudged[team][column] = None
-        assert smudged == table or not is_limited(smudged) or needs_a_guess(smudged, given)
+    for smudged in with_one_more_smudge(table):
+        assert not is_limited(smudged) or needs_a_guess(smudged, given)
 
     # This search knows nothing of the key's steps, but it's too slow for high scores.
     highest = max(max(score or [0]) for score in season.values())

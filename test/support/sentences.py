@@ -3,7 +3,7 @@ import collections
 import math
 import re
 
-from scoring import A, D, F, GD, L, P, PTS, W
+from .scoring import A, D, F, GD, L, P, PTS, W
 
 # The least and most that a team's entry is or, with an opponent, that their match adds to it.
 Fact = collections.namedtuple("Fact", "team opponent column low high")

@@ -5,7 +5,7 @@ It keeps the least and the most that each entry can be, and that each match can 
 import itertools
 from math import inf
 
-from scoring import A, D, F, GD, L, P, PTS, W, earned
+from .scoring import A, D, F, GD, L, P, PTS, W, earned
 
 TURNED = {P: P, W: L, D: D, L: W, F: A, A: F}
 

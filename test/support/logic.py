@@ -8,8 +8,8 @@ import itertools
 import math
 import operator
 
-from scoring import A, D, F, GD, L, P, W, earned
-from sentences import Fact, read_step
+from .scoring import A, D, F, GD, L, P, W, earned
+from .sentences import Fact, read_step
 
 # The search stops here, which is well above the six goals that an invented team can score.
 SCORES = [None, *itertools.product(range(15 + 1), repeat=2)]
