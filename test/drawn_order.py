@@ -5,14 +5,15 @@ import itertools
 import random
 import re
 import unicodedata
-import xml.etree.ElementTree as xml
 
 from support import browser
-from support.layout import tag
-from own_names import LONG_HINT, renamed, writing
-from own_results import BIG_LEAGUE, NAMES, make_page, season_of
+from support.layout import texts_of, writing
+from support.names import PLAIN_NAMES, renamed
+from support.program import own_page
+from support.seasons import BIG_LEAGUE, LONG_HINT, season_of
 
 CLASSES = ["6 أكتوبر", "כיתה א'", "כיתה ב'"]
+CLASS_CUP = season_of(3, "v 1-3 2-0")
 
 WORDS = ["כיתה", "א'", "ב׳", 'בית"ר', "أكتوبر", "مصر", "پارس", "FC", "Όρος", "6", "1948", "٢٣", "(ב)", "[7]",
          "3:1", "+5", "!", "-", "&", "18%", "ד.", "'s"]
@@ -22,17 +23,13 @@ LONG_NAMES = ["1 " + "ש" * 21 + "!", "6 أكتوبر FC 2000 (شباب).", "FC 
               "הפועל Wolverhampton 11!"]
 
 
-def texts_of(page):
-    return [shape.text for shape in xml.fromstring(page) if tag(shape) == "text"]
-
-
 def shows(character):
     return character.isprintable() and character != " "
 
 
 def check_ends():
     """The 6 starts its name, so it's on the right. An apostrophe ends one, so it's on the left."""
-    page = make_page(season_of(3, "v 1-3 2-0"), 1, "--hint", names=CLASSES)
+    page = own_page(CLASS_CUP, 1, "--hint", names=CLASSES)
     texts = texts_of(page)
     drawn = ["".join(text[at] for at in order if text[at].isprintable())
              for text, order in zip(texts, browser.orders_in([page]), strict=True)]
@@ -49,8 +46,8 @@ def direction_of(name):
 def owners_of(plain, names):
     """For each character that shows, which mention of a name it's in and that name's direction."""
     owners = []
-    for at, part in enumerate(re.split(f"((?:{'|'.join(NAMES)})(?:’s)?)", plain)):
-        name = names[NAMES.index(part.removesuffix("’s"))] if at % 2 else ""
+    for at, part in enumerate(re.split(f"((?:{'|'.join(PLAIN_NAMES)})(?:’s)?)", plain)):
+        name = names[PLAIN_NAMES.index(part.removesuffix("’s"))] if at % 2 else ""
         owners += [(at, direction_of(name))] * sum(map(shows, name))
         owners += [None] * sum(map(shows, renamed(part, names)[len(name):]))
     return owners
@@ -59,8 +56,8 @@ def owners_of(plain, names):
 def check_order(season, seed, names):
     """A line runs from left to right, but each name in it is drawn as it would be by itself."""
     print(names, flush=True)
-    page = make_page(season, seed, "--hint", names=names)
-    owners = iter(owners_of(writing(make_page(season, seed, "--hint")), names))
+    page = own_page(season, seed, "--hint", names=names)
+    owners = iter(owners_of(writing(own_page(season, seed, "--hint")), names))
     texts, lines, alone = texts_of(page), [], ""
     for text in texts:
         lines.append([])
@@ -96,7 +93,7 @@ def draw_names(rng):
 if __name__ == "__main__":
     browser.skip_unless_installed()
     check_ends()
-    check_order(season_of(3, "v 1-3 2-0"), 1, CLASSES)
+    check_order(CLASS_CUP, 1, CLASSES)
     leagues = [draw_names(random.Random(seed)) for seed in range(6)]
     for names in [sorted(LONG_NAMES, key=str.lower), *leagues]:
         check_order(BIG_LEAGUE, 9, names)

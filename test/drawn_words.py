@@ -2,11 +2,12 @@
 """Checks where $PROGRAM breaks words, against the widths that Chromium really gives them."""
 import random
 import string
-import xml.etree.ElementTree as xml
 
 from support import browser
-from support.layout import tag
-from own_results import NAMES, make_page, season_of
+from support.layout import text_shapes, texts_of
+from support.names import PLAIN_NAMES
+from support.program import own_page
+from support.seasons import AUTUMN_CUP, CIRCLE, HALF_PLAYED, team_count_of
 
 
 def letters(first, last):
@@ -26,13 +27,8 @@ ALPHABETS = [
 ]
 
 # A season for each size of league, and the pixels that a column's heading has.
-SIZES = [(season_of(3, "0-1 1-0 0-1"), 230), (season_of(4, "4-4 v 0-0 0-2 3-0 1-0"), 150),
-         (season_of(5, "2-1 1-2 v v 2-1 0-13 v v v 1-4"), 111)]
+SIZES = [(CIRCLE, 230), (AUTUMN_CUP, 150), (HALF_PLAYED, 111)]
 ROW_ROOM = 186
-
-
-def texts_of(svg):
-    return [shape for shape in xml.fromstring(svg) if tag(shape) == "text"]
 
 
 def draw_words(rng):
@@ -49,23 +45,23 @@ def draw_words(rng):
 def check_whole(words, season, room):
     """A word that takes up to nine tenths of its room is whole, wherever it stands."""
     limit = 0.9 * min(room, ROW_ROOM)
-    plain = "\n".join(shape.text for shape in texts_of(make_page(season, 4, "--hint")))
-    last = max(away for _, away in season)
+    plain = "\n".join(texts_of(own_page(season, 4, "--hint")))
+    last = team_count_of(season) - 1
     for beginnings in words:
         word = [beginning for beginning, width in beginnings if width <= limit][-1]
         names = [f"0{at}" for at in range(last)] + [word]
-        page = "\n".join(shape.text for shape in texts_of(make_page(season, 4, "--hint", names=names)))
-        assert page.count(word) == plain.count(NAMES[last]), f"{word} is broken, with {room} pixels"
+        page = "\n".join(texts_of(own_page(season, 4, "--hint", names=names)))
+        assert page.count(word) == plain.count(PLAIN_NAMES[last]), f"{word} is broken, with {room} pixels"
 
 
 def check_within(words, season, room):
     """A word that's only just too wide doesn't get out of its column."""
-    last = max(away for _, away in season)
+    last = team_count_of(season) - 1
     lines = set()
     for beginnings in words:
         word = next((beginning for beginning, width in beginnings if width > room), beginnings[-1][0])
-        page = make_page(season, 4, names=[f"0{at}" for at in range(last)] + [word])
-        lines |= {(shape.text, int(shape.get("font-size"))) for shape in texts_of(page)
+        page = own_page(season, 4, names=[f"0{at}" for at in range(last)] + [word])
+        lines |= {(shape.text, int(shape.get("font-size"))) for shape in text_shapes(page)
                   if shape.get("fill") == "#ffffff"}
     lines = sorted(lines)
     for (text, size), width in zip(lines, browser.widths_of([text for text, _ in lines], 100)):

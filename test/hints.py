@@ -6,24 +6,18 @@ An argument sets how many seeds to try.
 import collections
 import functools
 import itertools
-import os
 import random
-import subprocess
 import sys
 
 from support import logic
 from support.layout import lines_of, read_marks, read_steps, split_at, words_of
-from own_results import BIG_LEAGUE, make_page, pairs_of, random_season
 from support.pages import read_puzzle
+from support.program import invented_page, own_page
 from support.scoring import A, F, P
+from support.seasons import BIG_LEAGUE, pairs_of, random_season
 from support.sentences import read_step
 
 NO_HINT = "Hint: none this time."
-
-
-def invented_page(options, *arguments):
-    command = [os.environ["PROGRAM"], *options.split(), *arguments]
-    return subprocess.run(command, check=True, capture_output=True).stdout.decode()
 
 
 def gives_away(step, table, given):
@@ -87,22 +81,22 @@ def check_hint(page, seed):
     return reasons
 
 
-def check_invented(seed, options):
-    return check_hint(functools.partial(invented_page, f"--seed {seed} {options}"), seed)
+def check_invented(seed, *options):
+    return check_hint(functools.partial(invented_page, seed, *options), seed)
 
 
 def check_own(season, seed):
-    return check_hint(functools.partial(make_page, season, seed), seed)
+    return check_hint(functools.partial(own_page, season, seed), seed)
 
 
 if __name__ == "__main__":
     logic.try_scores_up_to(25)
-    passed_over = check_own(BIG_LEAGUE, 9) + check_invented(6, "--teams 5")
+    passed_over = check_own(BIG_LEAGUE, 9) + check_invented(6, "--teams", "5")
     for seed in (37, 424):  # These are rare: step 4 cites others only after its conclusion.
-        passed_over += check_invented(seed, "")
+        passed_over += check_invented(seed)
     for seed in range(int(sys.argv[1]) if len(sys.argv) > 1 else 20):
-        passed_over += check_invented(seed, "--teams 3") + check_invented(seed, "")
-        passed_over += check_invented(seed, f"--played {seed % 7}")
+        passed_over += check_invented(seed, "--teams", "3") + check_invented(seed)
+        passed_over += check_invented(seed, "--played", str(seed % 7))
         passed_over += check_own(random_season(random.Random(seed)), seed)
 
     tally = collections.Counter(passed_over)

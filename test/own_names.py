@@ -6,40 +6,12 @@ own_results.py checks what a page says with plain names. With others it has to s
 import re
 import xml.etree.ElementTree as xml
 
-from support.layout import place, read_marks, tag
-from own_results import BIG_LEAGUE, LONG_KEY, NAMES, make_page, season_of
+from support.layout import place, read_marks, squeezed, tag, writing
+from support.names import AWKWARD_LEAGUES, renamed
+from support.program import own_page
+from support.seasons import AUTUMN_CUP, BIG_LEAGUE, CIRCLE, HALF_PLAYED, LONG_HINT, LONG_KEY
 
 A4_HEIGHT, LEFT, RIGHT = 1123, 57, 737
-
-LEAGUES = [
-    ["Café Zürich", "Marsh Lane A", "Marsh Lane B", "St Mary's", "Wolverhampton Grammar XI"],
-    ["W" * 23 + last for last in "ABMWZ"],
-    ["@" * 24, "m" * 24, "東" * 24, "⚽" * 24, "Щ" * 24],
-    [f"{first} ⚽⚽⚽⚽⚽⚽⚽⚽⚽⚽ ⚽⚽⚽⚽⚽⚽⚽⚽⚽⚽⚽" for first in "abcde"],
-    ["<b>&amp;</b>", "[A team of the long name", "the \"Crown\" ]]> {x}", "1860", "e\u0301" * 12],
-    ["I I I I I I I I I I I I", "Llanfairpwllgwyngyllgoge", "a", "→ * (given)", "Under 18s"],
-]
-
-# With the number 8073, this has the longest hint that a search found, which names every team.
-LONG_HINT = season_of(5, "20-20 1-15 5-11 2-4 17-18 17-2 12-15 4-15 16-9 9-18")
-
-
-def squeezed(text):
-    return re.sub(r"\s", "", text)
-
-
-def renamed(text, names):
-    """Puts these names in place of the plain ones. One like King's or Rovers' takes no further ’s."""
-    def replacement(found):
-        name = names[NAMES.index(found[1])]
-        return name if re.search("['’][sS]?$", name) else name + found[2]
-
-    return re.sub(f"({'|'.join(NAMES)})((?:’s)?)", replacement, text)
-
-
-def writing(svg):
-    """All the words on a page in the order that they're drawn, however their lines are broken."""
-    return squeezed("".join(shape.text for shape in xml.fromstring(svg) if tag(shape) == "text"))
 
 
 def check_places(svg):
@@ -58,8 +30,8 @@ def check_names(season, names, seed=4):
     print(names, flush=True)
     names = sorted(names, key=str.lower)
     for half, *options in (["puzzle"], ["puzzle", "--hint"], ["key"]):
-        page = make_page(season, seed, "--show", half, *options, names=names)
-        plain = writing(make_page(season, seed, "--show", half, *options))
+        page = own_page(season, seed, "--show", half, *options, names=names)
+        plain = writing(own_page(season, seed, "--show", half, *options))
         assert writing(page) == squeezed(renamed(plain, names))
         check_places(page)
         if half == "puzzle":
@@ -69,10 +41,10 @@ def check_names(season, names, seed=4):
 
 
 if __name__ == "__main__":
-    for league in LEAGUES:
+    for league in AWKWARD_LEAGUES:
         check_names(BIG_LEAGUE, league)
-        check_names(season_of(5, "2-1 1-2 v v 2-1 0-13 v v v 1-4"), league)
-        check_names(season_of(4, "4-4 v 0-0 0-2 3-0 1-0"), league[1:])
-        check_names(season_of(3, "0-1 1-0 0-1"), league[:3])
+        check_names(HALF_PLAYED, league)
+        check_names(AUTUMN_CUP, league[1:])
+        check_names(CIRCLE, league[:3])
         check_names(LONG_HINT, league, seed=8073)
-    check_names(LONG_KEY, LEAGUES[1], seed=412)
+    check_names(LONG_KEY, AWKWARD_LEAGUES[1], seed=412)

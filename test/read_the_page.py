@@ -6,37 +6,35 @@ its own search, and checks that every sentence of the key is true and follows fr
 argument sets how many seeds to try.
 """
 import json
-import os
-import subprocess
 import sys
 import zlib
 
 from support.layout import lines_of, read_marks, split_at, words_of
 from support.logic import check_the_checker
 from support.pages import check_key, read_puzzle
+from support.program import invented_page
 from support.solver import first_two, is_limited, with_one_more_smudge
 
 
-def read_page(*arguments):
-    page = subprocess.run([os.environ["PROGRAM"], *arguments], check=True, capture_output=True)
-    return lines_of(read_marks(page.stdout.decode()))
+def read_page(seed, *options):
+    return lines_of(read_marks(invented_page(seed, *options)))
 
 
-def read_halves(arguments, is_apart):
+def read_halves(seed, options, is_apart):
     """Returns the puzzle and the key, from a page each or from either side of one page's fold."""
-    print(*arguments, "(apart)" if is_apart else "", flush=True)
+    print(seed, *options, "(apart)" if is_apart else "", flush=True)
     if is_apart:
-        return [read_page(*arguments, "--show", half) for half in ("puzzle", "key")]
-    (*puzzle, fold), key = split_at(read_page(*arguments), "The Key")
+        return [read_page(seed, *options, "--show", half) for half in ("puzzle", "key")]
+    (*puzzle, fold), key = split_at(read_page(seed, *options), "The Key")
     assert words_of(fold) == ["Fold here to hide the key"]
     return puzzle, key
 
 
 def check_page(team_count, seed, played=None, is_apart=False):
-    arguments = ["--teams", str(team_count), "--seed", str(seed)]
+    options = ["--teams", str(team_count)]
     if played is not None:
-        arguments += ["--played", str(played)]
-    puzzle, key = read_halves(arguments, is_apart)
+        options += ["--played", str(played)]
+    puzzle, key = read_halves(seed, options, is_apart)
     clubs, table, given = read_puzzle(puzzle, seed)
     assert len(clubs) == team_count and not given
 
@@ -53,10 +51,10 @@ def check_page(team_count, seed, played=None, is_apart=False):
     check_key(key, seed, clubs, table, results, given)
 
 
-def checksum_of_puzzles(count, *arguments):
+def checksum_of_puzzles(count, *options):
     """Sums up the clubs and tables of so many puzzles. How they're drawn makes no difference."""
     seeds = [6661 * at for at in range(count)]
-    pages = [read_page(*arguments, "--seed", str(seed), "--show", "puzzle") for seed in seeds]
+    pages = [read_page(seed, *options, "--show", "puzzle") for seed in seeds]
     puzzles = list(map(read_puzzle, pages, seeds))
     assert not any(given for _, _, given in puzzles)
     return zlib.crc32(json.dumps([puzzle[:2] for puzzle in puzzles]).encode())

@@ -38,6 +38,24 @@ def tag(shape):
     return shape.tag.removeprefix("{http://www.w3.org/2000/svg}")
 
 
+def text_shapes(svg):
+    """The page's <text> elements, in the order that they're drawn."""
+    return [shape for shape in xml.fromstring(svg) if tag(shape) == "text"]
+
+
+def texts_of(svg):
+    return [shape.text for shape in text_shapes(svg)]
+
+
+def squeezed(text):
+    return re.sub(r"\s", "", text)
+
+
+def writing(svg):
+    """All the words on a page in the order that they're drawn, however their lines are broken."""
+    return squeezed("".join(texts_of(svg)))
+
+
 def place(shape):
     x, y = float(shape.get("x", 0)), float(shape.get("y", 0))
     if tag(shape) == "text":
