@@ -19,6 +19,8 @@ from support.sentences import read_step
 
 NO_HINT = "Hint: none this time."
 
+MOST_GOALS = 25  # Reasoning is tried on scores up to this, which is well above any in these seasons.
+
 
 def gives_away(step, table, given):
     """Whether what it says of some smudged entry, or some match that isn't given, leaves no doubt."""
@@ -26,12 +28,12 @@ def gives_away(step, table, given):
     for team, column in itertools.product(range(len(table)), range(7)):
         about = [fact for fact in facts if logic.subject(fact) == (team, column)]
         if about and table[team][column] is None:
-            rows = logic.possible_rows(team, about, len(table))
+            rows = logic.possible_rows(team, about, logic.Scope(len(table), MOST_GOALS))
             if len({row[column] for row in rows}) == 1:
                 return True
     for pair in pairs_of(len(table)):
         about = tuple(fact for fact in facts if logic.subject(fact) == set(pair))
-        if pair not in given and len(logic.possible_shares(pair[0], about, (P, F, A))) == 1:
+        if pair not in given and len(logic.possible_shares(pair[0], about, (P, F, A), MOST_GOALS)) == 1:
             return True
     return False
 
@@ -50,7 +52,8 @@ def expected_hint(columns, names, table, given):
         elif gives_away(step, table, given):
             reasons.append("states a result" if step.results else "states a number")
         else:
-            logic.check_steps([step], table, names, given)  # It follows with no other step's help.
+            # It follows with no other step's help.
+            logic.check_steps([step], table, names, given, MOST_GOALS)
             return " ".join(["Hint:", *lines[1:]]), reasons
     return NO_HINT, [*reasons, "no step is left"]
 
@@ -90,7 +93,6 @@ def check_own(season, seed):
 
 
 if __name__ == "__main__":
-    logic.try_scores_up_to(25)
     passed_over = check_own(BIG_LEAGUE, 9) + check_invented(6, "--teams", "5")
     for seed in (37, 424):  # These are rare: step 4 cites others only after its conclusion.
         passed_over += check_invented(seed)

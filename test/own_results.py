@@ -7,7 +7,6 @@ import itertools
 import random
 import sys
 
-from support import logic
 from support.deduction import needs_a_guess
 from support.layout import lines_of, read_marks, words_of
 from support.names import PLAIN_NAMES
@@ -46,8 +45,7 @@ def check_season(season, seed):
         found = solutions(table, pairs_of(team_count), given)
         assert list(itertools.islice(found, 2)) == [results]
 
-    logic.try_scores_up_to(max(highest + 5, 15))
-    check_key(lines_of(key), seed, clubs, table, results, given)
+    check_key(lines_of(key), seed, clubs, table, results, given, most_goals=max(highest + 5, 15))
 
 
 if __name__ == "__main__":

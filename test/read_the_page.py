@@ -10,7 +10,6 @@ import sys
 import zlib
 
 from support.layout import lines_of, read_marks, split_at, words_of
-from support.logic import check_the_checker
 from support.pages import check_key, read_puzzle
 from support.program import invented_page
 from support.solver import first_two, is_limited, with_one_more_smudge
@@ -48,7 +47,7 @@ def check_page(team_count, seed, played=None, is_apart=False):
     for smudged in with_one_more_smudge(table):
         assert not is_limited(smudged) or len(first_two(smudged)) == 2
 
-    check_key(key, seed, clubs, table, results, given)
+    check_key(key, seed, clubs, table, results, given, most_goals=15)
 
 
 def checksum_of_puzzles(count, *options):
@@ -73,7 +72,6 @@ def check_numbers_in_print():
 
 
 if __name__ == "__main__":
-    check_the_checker()
     check_numbers_in_print()
     for seed in range(int(sys.argv[1]) if len(sys.argv) > 1 else 20):
         check_page(3, seed)

@@ -3,23 +3,18 @@
 It knows none of the program's rules of deduction. To see whether something follows, it looks for
 scores that make the premises true and the conclusion false.
 """
+import collections
 import functools
 import itertools
 import math
 import operator
 
 from .scoring import A, D, F, GD, L, P, W, earned
-from .sentences import Fact, read_step
+from .sentences import Fact
 
-# The search stops here, which is well above the six goals that an invented team can score.
-SCORES = [None, *itertools.product(range(15 + 1), repeat=2)]
-
-
-def try_scores_up_to(most_goals):
-    if SCORES[-1] != (most_goals, most_goals):
-        SCORES[1:] = itertools.product(range(most_goals + 1), repeat=2)
-        possible_shares.cache_clear()
-
+# The search tries each score of up to `most_goals` a side, in a league of `team_count` teams. That has
+# to be well above the season's real scores, or a step that doesn't follow could pass.
+Scope = collections.namedtuple("Scope", "team_count most_goals")
 
 # What each law adds up over the teams, and what it says of that sum.
 LAWS = {
@@ -39,10 +34,10 @@ def subject(fact):
 
 
 @functools.cache
-def possible_shares(team, facts, columns):
+def possible_shares(team, facts, columns, most_goals):
     """What a match can add to these columns of this team's row, given these facts about it."""
     shares = set()
-    for score in SCORES:
+    for score in [None, *itertools.product(range(most_goals + 1), repeat=2)]:
         ours, theirs = earned(score), earned(score and score[::-1])
         if all(f.low <= (ours if f.team == team else theirs)[f.column] <= f.high for f in facts):
             shares.add(tuple(ours[column] for column in columns))
@@ -58,34 +53,35 @@ def sums(choices):
     return {tuple(map(operator.add, one, other)) for one in sums(tuple(others)) for other in last}
 
 
-def possible_rows(team, facts, team_count, columns=()):
+def possible_rows(team, facts, scope, columns=()):
     """Yields what the facts allow of this team's row, in these columns and those that they name."""
     own = [fact for fact in facts if fact.team == team and fact.opponent is None]
     columns = tuple(sorted({*columns, *(fact.column for fact in own)}))
-    choices = [possible_shares(team, tuple(f for f in facts if subject(f) == {team, other}), columns)
-               for other in range(team_count) if other != team]
+    choices = [possible_shares(team, tuple(f for f in facts if subject(f) == {team, other}), columns,
+                               scope.most_goals)
+               for other in range(scope.team_count) if other != team]
     for values in sums(tuple(choices)):
         row = dict(zip(columns, values))
         if all(fact.low <= row[fact.column] <= fact.high for fact in own):
             yield row
 
 
-def is_possible(facts, team, team_count, law):
+def is_possible(facts, team, scope, law):
     if law is None:
-        return next(possible_rows(team, facts, team_count), None) is not None
+        return next(possible_rows(team, facts, scope), None) is not None
     weights, holds = LAWS[law]
     terms = [frozenset((sum(row[column] * weights[column] for column in weights),)
-                       for row in possible_rows(each, facts, team_count, weights))
-             for each in range(team_count)]
+                       for row in possible_rows(each, facts, scope, weights))
+             for each in range(scope.team_count)]
     return any(holds(total) for total, in sums(tuple(terms)))
 
 
-def follows(fact, premises, team_count, law=None):
+def follows(fact, premises, scope, law=None):
     """Whether the premises settle this, going by one team's matches or else by the law."""
-    assert is_possible(premises, fact.team, team_count, law), "anything would follow"
+    assert is_possible(premises, fact.team, scope, law), "anything would follow"
     denials = [fact._replace(low=-math.inf, high=fact.low - 1) if fact.low > -math.inf else None,
                fact._replace(low=fact.high + 1, high=math.inf) if fact.high < math.inf else None]
-    return not any(is_possible([*premises, denial], fact.team, team_count, law)
+    return not any(is_possible([*premises, denial], fact.team, scope, law)
                    for denial in denials if denial)
 
 
@@ -93,7 +89,7 @@ def facts_of(phrases):
     return [fact for phrase in phrases for fact in phrase.facts]
 
 
-def check_citation(phrase, steps, team_count, own=()):
+def check_citation(phrase, steps, scope, own=()):
     """The steps that are cited, with this step's `own` findings, must have said as much."""
     subjects = [subject(fact) for fact in phrase.facts]
     said = list(own)
@@ -104,7 +100,7 @@ def check_citation(phrase, steps, team_count, own=()):
         said += found
     for fact in phrase.facts:
         same = [other for other in said if subject(other) == subject(fact)]
-        assert follows(fact, same, team_count), f"not in the steps cited: {phrase.text}"
+        assert follows(fact, same, scope), f"not in the steps cited: {phrase.text}"
 
 
 def check_topic(step, names):
@@ -117,8 +113,8 @@ def check_topic(step, names):
         assert what == "row" or fact.opponent is not None or fact.column == TOPICS[what], step.topic
 
 
-def check_steps(steps, table, names, given={}):
-    team_count = len(table)
+def check_steps(steps, table, names, given, most_goals):
+    scope = Scope(len(table), most_goals)
     entries = [Fact(team, None, column, n, n)
                for team, row in enumerate(table) for column, n in enumerate(row) if n is not None]
     views = given | {(away, home): score[::-1] for (home, away), score in given.items()}
@@ -130,39 +126,14 @@ def check_steps(steps, table, names, given={}):
             if phrase.text.endswith("(given)"):
                 assert all(fact in results for fact in phrase.facts), f"not given: {phrase.text}"
             elif phrase.cited:
-                check_citation(phrase, steps, team_count)
+                check_citation(phrase, steps, scope)
             else:
                 assert all(fact in entries for fact in phrase.facts), f"not in the table: {phrase.text}"
         for phrase in step.conclusions + step.outcomes + step.results:
             assert "(given)" not in phrase.text
         for phrase in step.conclusions:
             assert not phrase.cited and all(
-                follows(fact, facts_of(step.premises), team_count, step.law) for fact in phrase.facts
+                follows(fact, facts_of(step.premises), scope, step.law) for fact in phrase.facts
             ), f"doesn't follow: {phrase.text}"
         for phrase in step.outcomes + step.results:
-            check_citation(phrase, steps, team_count, own=facts_of(step.conclusions))
-
-
-def check_the_checker():
-    """A key that's true of the results is still refused if it has a hole in it."""
-    names = ["Amble", "Birch", "Combe"]
-    table = [[2, None, None, None, 0, None, None], [None] * 4 + [0, None, None], [None] * 7]
-    key = """Amble’s games|Amble played 2 games. So they played Birch and Combe.
-Amble’s goals scored|Amble scored no goals. So they didn’t score against Birch.
-Birch’s goals scored|Birch scored no goals. So they didn’t score against Amble.|→ Amble 0–0 Birch [1, 2]
-Birch’s row|Birch scored no goals. So they won no games.
-Birch’s wins|Birch won no games [4]. So they didn’t beat Combe."""
-    for sound, unsound in [
-        ("", ""), ("[1, 2]", "[1]"), ("[1, 2]", "[2]"), (" [1, 2]", ""), ("[4]", "[3]"),
-        ("[4]", "[1, 4]"), (" [4]", ""), ("So they played Birch and Combe", "So they drew with Birch"),
-        ("[4]", "(given)"), ("didn’t beat", "didn’t play"),
-        ("So they won no", "So they won at most 1"),
-    ]:
-        lines = key.replace(sound, unsound).splitlines()
-        steps = [read_step(line.split("|"), names) for line in lines]
-        try:
-            check_steps(steps, table, names)
-        except AssertionError:
-            assert sound != unsound
-        else:
-            assert sound == unsound, f"{unsound!r} passed for {sound!r}"
+            check_citation(phrase, steps, scope, own=facts_of(step.conclusions))

@@ -44,7 +44,8 @@ def check_restored_table(lines, clubs, table, results):
                                       for total, printed in zip(totals, table[team])]
 
 
-def check_key(lines, seed, clubs, table, results, given):
+def check_key(lines, seed, clubs, table, results, given, most_goals):
+    """Its reasoning is tried on all scores of up to `most_goals` a side."""
     names = [club.split()[0] for club in clubs]
     pairs = list(itertools.combinations(range(len(names)), 2))
     (masthead, *tables), (_heading, *columns) = split_at(lines, "How to get there")
@@ -65,7 +66,7 @@ def check_key(lines, seed, clubs, table, results, given):
     announced = [result.facts[0] for step in steps for result in step.results]
     assert sorted((fact.team, fact.opponent) for fact in announced) == [
         pair for pair in pairs if pair not in given]
-    check_steps(steps, table, names, given)
+    check_steps(steps, table, names, given, most_goals)
 
 
 # solver.py takes these for granted, and anything more could be a hint.
