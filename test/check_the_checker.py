@@ -37,5 +37,25 @@ Birch’s wins|Birch won no games [4]. So they didn’t beat Combe."""
     ])
 
 
+def check_margins():
+    """Both limits of a margin are one phrase, which has one citation."""
+    table = [[None, 0, None, None, 1, 1, None], [None] * 7, [None] * 7]
+    margin = "didn’t beat Birch and didn’t lose to Birch by more than 1 [1, 2]"
+    key = f"""Amble’s wins|Amble won no games. So they didn’t beat Birch or Combe.
+Amble’s goals conceded|Amble conceded 1 goal. So they conceded at most 1 to Birch.
+Amble’s row|Amble scored 1 goal and conceded 1 goal. So they had a goal difference of 0.
+Amble’s margins|Amble had a goal difference of 0 [3] and {margin}. So they didn’t lose to Combe."""
+    check_holes(table, key, [
+        ("[1, 2]", "[1]"), ("[1, 2]", "[2]"), ("[1, 2]", "[1, 2, 3]"), ("[1, 2]", "(given)"),
+        (" [1, 2]", ""), (" by more than 1", ""), ("at most 1", "at most 2"), (" [3]", ""),
+        ("So they didn’t beat Birch or", "So they didn’t beat"),
+
+        # These are two phrases, so the first can't lean on the second's citation.
+        ("Birch and didn’t", "Birch [2] and didn’t"), ("Birch and didn’t", "Birch or Combe and didn’t"),
+        ("Birch and didn’t", "Birch, didn’t"),
+    ])
+
+
 if __name__ == "__main__":
     check_plain_steps()
+    check_margins()

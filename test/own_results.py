@@ -55,6 +55,11 @@ if __name__ == "__main__":
     check_season(BIG_LEAGUE, 4)
     check_season(season_of(3, "20-19 20-20 0-20"), 5)
     check_season(LONG_KEY, 412)
+
+    # Few keys cite both limits of a margin. These have each of the three ways to say that.
+    check_season(season_of(4, "0-1 2-5 1-1 3-3 v v"), 32893)
+    check_season(season_of(5, "0-0 2-2 v 0-3 3-0 1-3 0-0 3-3 2-0 1-3"), 10823)
+
     for score in ("v", "0-0"):
         check_season(season_of(5, f"{score} " * 10), 6)
     for seed in range(int(sys.argv[1]) if len(sys.argv) > 1 else 20):

@@ -82,14 +82,24 @@ def read_phrase(text, team, names):
     raise AssertionError(f"can't read: {text}")
 
 
+def is_one_margin(text):
+    """Whether this gives both limits of a margin, with a citation at the end that covers them both."""
+    opponents, by = r"\w+(?:(?:, | or )\w+)*", r"(?: by more than \d+)?"
+    return "by more than" in text and re.fullmatch(
+        rf"didn’t beat ({opponents}){by} and didn’t lose to \1{by}{CITATION}", text)
+
+
 def read_sentence(text, names, team=None):
     """Returns a sentence's phrases. "They" are `team`."""
     phrases = []
     while text:
         start = re.match(rf"(?:[,;] | and )?(?:they |({'|'.join(names)}) )?", text)
         team = names.index(start[1]) if start[1] else team
-        phrases.append(read_phrase(text[start.end():], team, names))
-        text = text[start.end() + len(phrases[-1].text):]
+        phrase = read_phrase(text[start.end():], team, names)
+        text = text[start.end() + len(phrase.text):]
+        if phrases and is_one_margin(both := phrases[-1].text + start[0] + phrase.text):
+            phrase = Phrase(both, phrases.pop().facts + phrase.facts, phrase.cited)
+        phrases.append(phrase)
     return phrases
 
 
