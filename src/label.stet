@@ -25,7 +25,7 @@ pub fn fit(texts: [Text], room: Room) -> List<Label> {
     measure = Measure { width: room.width, font_size, is_bold: true }
     labels = texts.map(text => Label { lines: wrap.lines(text, measure), font_size })
     is_cramped = labels.any(label => label.lines.size > 2)
-      or texts.any(text => not text.words().all(word => measure.fits(word)))
+      or texts.any(text => not text.words().all(word => measure.fits_generously(word)))
     if is_cramped and font_size > columns.font_size { continue }
     if labels.all(label => label.height() <= (room.max_height else label.height())) {
       return labels

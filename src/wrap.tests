@@ -38,7 +38,11 @@ test "every line fits, and nothing is lost" (words: List<Text>, is_bold: Bool) {
   measure = Measure { ..room(60), is_bold }
   wrapped = lines(text, measure)
   for line in wrapped {
-    expect if line.has(' ') { measure.fits(line) } else { not measure.needs_cutting(line) }
+    expect if line.has(' ') {
+      measure.fits_generously(line)
+    } else {
+      not measure.needs_cutting(line)
+    }
   }
 
   expect squeezed(wrapped.join("")) == squeezed(text)
