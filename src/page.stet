@@ -1,18 +1,19 @@
 // Lays out an issue as an SVG page.
 import random
-import ./columns
-import ./direction
 import ./hint
-import ./ink
 import ./issue { Issue }
 import ./key/story
-import ./label { Label, Room }
 import ./league { Column, Match, Score, Team, points_for_win }
+import ./page/direction
+import ./page/ink
+import ./page/label { Label, Room }
+import ./page/steps
+import ./page/svg { Sheet, Style, gray, green, left, pale, right, white }
+import ./page/type_size
+import ./page/wrap { Measure }
 import ./puzzle { Puzzle }
 import ./season { Club }
 import ./standings { Cell, Table }
-import ./svg { Sheet, Style, gray, green, left, pale, right, white }
-import ./wrap { Measure }
 
 const title = "Recover the Match Scores"
 
@@ -47,10 +48,10 @@ const roomy = Scale {
 const compact = Scale {
   band_height: 18,
   max_band_height: none,
-  heading_size: columns.font_size,
+  heading_size: type_size.small,
   row_height: 16,
   max_row_height: none,
-  name_size: columns.font_size,
+  name_size: type_size.small,
 }
 
 pub type Parts = both | puzzle | key
@@ -128,9 +129,9 @@ fn introduction(given_count: Size) -> List<Text> {
 
 fn draw_hint(edit sheet: Sheet, words: Str) {
   sheet.y += 14
-  for line in wrap.lines(words, Measure { width: right - left, font_size: columns.font_size }) {
-    sheet.y += columns.line_height
-    sheet.write(left, sheet.y, line, Style { size: columns.font_size })
+  for line in wrap.lines(words, Measure { width: right - left, font_size: type_size.small }) {
+    sheet.y += type_size.small_line_height
+    sheet.write(left, sheet.y, line, Style { size: type_size.small })
   }
 }
 
@@ -154,7 +155,7 @@ fn draw_key(edit sheet: Sheet, issue: Issue) {
   draw_restored_table(edit sheet, issue.clubs, issue.puzzle)
   draw_heading(edit sheet, "How to get there", "A number in brackets points to an earlier step.")
   names = names_in_steps(issue.clubs)
-  columns.draw(edit sheet, story.tell(issue.key, names, issue.puzzle.given), names)
+  steps.draw(edit sheet, story.tell(issue.key, names, issue.puzzle.given), names)
 }
 
 fn names_in_steps(clubs: [Club]) -> List<Text> {
@@ -172,7 +173,7 @@ fn draw_masthead(edit sheet: Sheet, words: Str, seed: Int) {
 fn draw_heading(edit sheet: Sheet, words: Str, note: Str) {
   sheet.y += 42
   sheet.write(left, sheet.y, words, Style { size: 18, color: green, is_bold: true })
-  sheet.write(right, sheet.y, note, Style { size: 12, color: gray, anchor: :end })
+  sheet.write(right, sheet.y, note, Style { size: type_size.small, color: gray, anchor: :end })
   sheet.y += 10
 }
 
@@ -225,7 +226,7 @@ fn draw_table(edit sheet: Sheet, clubs: [Club], standings: Table, seed: Int) {
     for at, column in Column.all {
       match standings.get(Cell { team, column }) {
         some(entry) => sheet.write(center_of(at, step), sheet.y + 27, "{entry}", Style {
-          size: 20,
+          size: type_size.large,
           anchor: :middle,
         })
         none => sheet.add(ink.smudge(center_of(at, step), sheet.y + height / 2, edit rng))
@@ -237,12 +238,12 @@ fn draw_table(edit sheet: Sheet, clubs: [Club], standings: Table, seed: Int) {
 
   sheet.box(left, sheet.y, right - left, 1, green)
   sheet.y += 18
-  sheet.write(right, sheet.y, legend, Style { size: 12, color: gray, anchor: :end })
+  sheet.write(right, sheet.y, legend, Style { size: type_size.small, color: gray, anchor: :end })
 }
 
 // The puzzle's table with every number in it, and an asterisk on each one that was smudged.
 fn draw_restored_table(edit sheet: Sheet, clubs: [Club], solved: Puzzle) {
-  style = Style { size: columns.font_size, anchor: :middle }
+  style = Style { size: type_size.small, anchor: :middle }
   step = draw_band(edit sheet, Column.all.map(column => column.heading), compact)
   for team, name in row_labels(clubs, compact) {
     height = start_row(edit sheet, team, name, compact)
@@ -298,13 +299,16 @@ fn draw_blank(edit sheet: Sheet, x: Int) {
 }
 
 fn draw_given(edit sheet: Sheet, x: Int, height: Int, score: Score?) {
-  write_in_row(edit sheet, x, height, result_text(score), Style { size: 20, anchor: :middle })
+  write_in_row(edit sheet, x, height, result_text(score), Style {
+    size: type_size.large,
+    anchor: :middle,
+  })
 }
 
 fn draw_answer(edit sheet: Sheet, x: Int, height: Int, score: Score?, is_given: Bool) {
   mark = if is_given { " (given)" } else { "" }
   write_in_row(edit sheet, x, height, result_text(score) + mark, Style {
-    size: columns.font_size,
+    size: type_size.small,
     color: if score is none { gray } else { svg.black },
     anchor: :middle,
     is_bold: is_given,

@@ -1,4 +1,4 @@
-"""Prints src/widths.txt. It's run by hand, with Chromium, Liberation Sans and DejaVu Sans."""
+"""Prints src/page/widths.txt. It's run by hand, with Chromium, Liberation Sans and DejaVu Sans."""
 import collections
 import math
 import unicodedata

@@ -1,10 +1,9 @@
-// Sets the key's paragraphs in two columns of about the same length.
-import ./key/story { Paragraph, Settled }
+// Sets the key's steps in two columns of text, of about the same length.
+import ../key/story { Paragraph, Settled }
 import ./svg { Sheet, Style, green, left, right }
+import ./type_size
 import ./wrap { Measure }
 
-pub const font_size = 12
-pub const line_height = 16
 const paragraph_gap = 9
 const gutter = 24
 const number_width = 24
@@ -14,7 +13,7 @@ data Line { words: Text, color: Str, is_bold: Bool }
 
 pub fn draw(edit sheet: Sheet, paragraphs: [Paragraph], names: [Text]) {
   blocks = paragraphs.map(paragraph => lines_of(paragraph, names))
-  split = best_split(blocks.map(block => block.size * line_height + paragraph_gap))
+  split = best_split(blocks.map(block => block.size * type_size.small_line_height + paragraph_gap))
   top = sheet.y
   var bottom = top, x = left
   for at, block in blocks {
@@ -38,12 +37,12 @@ fn best_split(heights: [Int]) -> Int {
 
 fn draw_block(edit sheet: Sheet, x: Int, number: Int, block: [Line]) {
   sheet.y += paragraph_gap
-  style = Style { size: font_size, color: green, anchor: :end, is_bold: true }
-  sheet.write(x + number_width - 7, sheet.y + line_height, "{number}.", style)
+  style = Style { size: type_size.small, color: green, anchor: :end, is_bold: true }
+  sheet.write(x + number_width - 7, sheet.y + type_size.small_line_height, "{number}.", style)
   for line in block {
-    sheet.y += line_height
+    sheet.y += type_size.small_line_height
     sheet.write(x + number_width, sheet.y, line.words, Style {
-      size: font_size,
+      size: type_size.small,
       color: line.color,
       is_bold: line.is_bold,
     })
@@ -63,7 +62,7 @@ fn lines_of(paragraph: Paragraph, names: [Text]) -> List<Line> {
 fn wrapped(text: Str, color: Str, is_bold: Bool) -> List<Line> {
   from color
 
-  measure = Measure { width: column_width - number_width, font_size, is_bold }
+  measure = Measure { width: column_width - number_width, font_size: type_size.small, is_bold }
   wrap.lines(text, measure).map(words => Line { words, color, is_bold })
 }
 

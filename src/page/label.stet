@@ -1,6 +1,6 @@
 // Fits a team's name into its place in a table or a grid.
-import ./columns
 import ./svg { Sheet, Style }
+import ./type_size
 import ./wrap { Measure }
 
 // Bold words, on one line or several.
@@ -26,7 +26,7 @@ pub fn fit(texts: [Text], room: Room) -> List<Label> {
     labels = texts.map(text => Label { lines: wrap.lines(text, measure), font_size })
     is_cramped = labels.any(label => label.lines.size > 2)
       or texts.any(text => not text.words().all(word => measure.fits_generously(word)))
-    if is_cramped and font_size > columns.font_size { continue }
+    if is_cramped and font_size > type_size.small { continue }
     if labels.all(label => label.height() <= (room.max_height else label.height())) {
       return labels
     }
