@@ -1,16 +1,18 @@
 // Draws the grid of results: for a reader to fill in, and with the answers in the key.
-import ../league { Match, Score, Team }
+import ../league { Match, Team }
 import ../season { Club }
 import ./direction
 import ./frame { Place, Scale }
 import ./svg { Sheet, Style, black, gray, white }
 import ./type_size
+import ./wording
 
 // Each place is blank unless its result is given.
 pub fn draw_to_fill_in(edit sheet: Sheet, clubs: [Club], given: [Match]) {
+  style = Style { size: type_size.large }
   draw_staircase(edit sheet, clubs, frame.roomy, (edit page, place, home, away) => {
     match meeting(home, away, given) {
-      some(game) => place.write(edit page, result_text(game.score), Style { size: type_size.large })
+      some(game) => place.write(edit page, wording.outcome(game.score), style)
       none => draw_blank(edit page, place)
     }
   })
@@ -20,8 +22,8 @@ pub fn draw_answers(edit sheet: Sheet, clubs: [Club], given: [Match], results: [
   draw_staircase(edit sheet, clubs, frame.compact, (edit page, place, home, away) => {
     game = meeting(home, away, results) else panic("the results list every pair of teams")
     is_given = given.has(game)
-    mark = if is_given { " (given)" } else { "" }
-    place.write(edit page, result_text(game.score) + mark, Style {
+    mark = if is_given { wording.given_mark } else { "" }
+    place.write(edit page, wording.outcome(game.score) + mark, Style {
       size: type_size.small,
       color: if game.score is none { gray } else { black },
       is_bold: is_given,
@@ -37,7 +39,7 @@ fn draw_staircase(
   scale: Scale,
   fill: fn(edit Sheet, Place, Team, Team),
 ) {
-  headings = clubs[1..].map(club => "v {direction.of_name(club.short_name)}")
+  headings = clubs[1..].map(club => wording.opponent(direction.of_name(club.short_name)))
   names = frame.row_labels(clubs, scale)
   frame.draw(edit sheet, headings, names[..names.size - 1], scale, (edit page, place) => {
     (home, away) = (place.row, place.column + 1)
@@ -65,8 +67,4 @@ fn draw_blank(edit sheet: Sheet, place: Place) {
 
   baseline = sheet.baseline(place.height, dash_size) - dash_lift
   sheet.write(place.x, baseline, "–", Style { size: dash_size, color: gray, anchor: :middle })
-}
-
-fn result_text(score: Score?) -> Text {
-  if score is some(goals) { "{goals.home} – {goals.away}" } else { "not played" }
 }

@@ -7,6 +7,7 @@ import ./wrap { Measure }
 const paragraph_gap = 9
 const gutter = 24
 const number_width = 24
+const number_gap = 7  // This is the part of that between a step's number and its words.
 const column_width = (right - left - gutter) / 2
 
 data Line { words: Text, color: Str, is_bold: Bool }
@@ -38,7 +39,12 @@ fn best_split(heights: [Int]) -> Int {
 fn draw_block(edit sheet: Sheet, x: Int, number: Int, block: [Line]) {
   sheet.y += paragraph_gap
   style = Style { size: type_size.small, color: green, anchor: :end, is_bold: true }
-  sheet.write(x + number_width - 7, sheet.y + type_size.small_line_height, "{number}.", style)
+  sheet.write(
+    x + number_width - number_gap,
+    sheet.y + type_size.small_line_height,
+    "{number}.",
+    style,
+  )
   for line in block {
     sheet.y += type_size.small_line_height
     sheet.write(x + number_width, sheet.y, line.words, Style {

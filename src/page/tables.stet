@@ -8,9 +8,7 @@ import ./frame { Place, Scale }
 import ./ink
 import ./svg { Sheet, Style, gray, left, right }
 import ./type_size
-
-const legend =
-  "P played  ·  W won  ·  D drawn  ·  L lost  ·  F goals scored  ·  A goals conceded  ·  Pts points"
+import ./wording
 
 // The puzzle itself is made from stream 0 of its number. With a stream of their own, the smudges'
 // shapes have nothing to do with the results.
@@ -47,7 +45,7 @@ pub fn draw_restored(edit sheet: Sheet, clubs: [Club], solved: Puzzle) {
   })
 
   // These hang in the space above the next heading, so they don't make the key longer.
-  sheet.write(left, sheet.y + restored_legend_drop, "* smudged in the puzzle", style)
+  sheet.write(left, sheet.y + restored_legend_drop, wording.asterisk_note, style)
   draw_legend(edit sheet, sheet.y + restored_legend_drop)
 }
 
@@ -59,5 +57,6 @@ fn draw_entries(edit sheet: Sheet, clubs: [Club], scale: Scale, fill: fn(edit Sh
 }
 
 fn draw_legend(edit sheet: Sheet, baseline: Int) {
-  sheet.write(right, baseline, legend, Style { size: type_size.small, color: gray, anchor: :end })
+  style = Style { size: type_size.small, color: gray, anchor: :end }
+  sheet.write(right, baseline, wording.legend, style)
 }
