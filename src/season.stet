@@ -2,8 +2,11 @@
 import random
 import ./league { Goals, Match, Score, is_round_robin, played_count }
 
-// With more teams, a finished table almost never settles its results.
-pub type TeamCount = Int where 3 <= it <= 5, "must be from 3 to 5"
+pub const fewest_teams = 3
+pub const most_teams = 5  // With more, a finished table almost never settles its results.
+
+// Neither this message nor the help for --teams can name a constant, so a test compares them.
+pub type TeamCount = Int where fewest_teams <= it <= most_teams, "must be from 3 to 5"
 
 // The nth team's name starts with the nth letter, so that an initial is enough to jot it down.
 const villages: List<List<Text>> = [

@@ -1,7 +1,7 @@
 // Gathers the teams and matches of a real tournament from a results file.
 import unicode
 import ./league { Match, Score, is_round_robin }
-import ./season { TeamCount }
+import ./season { TeamCount, most_teams }
 import ./tournament/lines
 import ./tournament/listing { Listing }
 import ./tournament/naming
@@ -11,8 +11,6 @@ import ./tournament/problems { Problem }
 pub type Tournament { pub readonly names: List<Text>, pub readonly results: List<Match> }
   claim 3 <= @names.size <= 5
   claim is_round_robin(@results, @names.size)
-
-const most_teams = 5
 
 // `line` counts from 1, and is none if no one line is at fault.
 pub data BadFile { line: Int?, problem: Problem }

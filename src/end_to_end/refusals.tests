@@ -1,6 +1,7 @@
 // Runs that make no page. A wrong option exits with 2, and a file that's at fault with 1.
 import server/scenarios { read_file, run_command, write_file }
 import ../main { expect_refusal, with_tool }
+import ../season { fewest_teams, most_teams }
 import ./samples { circle }
 
 test "a key isn't printed by itself unless its puzzle's number is given" with scenarios {
@@ -22,6 +23,15 @@ test "a league that can't be played is refused" with scenarios {
     ] {
       expect_refusal(arguments, 2, message)
     }
+  })
+}
+
+test "the refusal and the help for --teams give its real limits" with scenarios {
+  limits = "from {fewest_teams} to {most_teams}"
+  with_tool(() => {
+    expect_refusal("--teams {most_teams + 1}", 2, "--teams: must be {limits} (see --help)")
+    expect run_command("--help").stdout
+      .contains("how many teams there are, {limits} (default: 4)\n")
   })
 }
 
