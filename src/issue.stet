@@ -95,8 +95,8 @@ fn invent(team_count: TeamCount, played: Size, edit rng: random.Rng) -> Candidat
   claim chain.solves(result.key, result.puzzle.standings, [])
 
   loop {
-    puzzle =
-      Puzzle.of(season.play(team_count, played, edit rng), team_count, edit rng) else continue
+    puzzle = Puzzle.of_invented(season.play(team_count, played, edit rng), team_count, edit rng)
+      else continue
     if chain.deduce(puzzle.standings, []) is some(key) { return Candidate { puzzle, key } }
   }
 }

@@ -56,6 +56,13 @@ pub spec fn includes(matches: [Match], given: [Match]) -> Bool {
   every game in given { matches.has(game) }
 }
 
+// The same teams meet, whatever the scores are and whether or not the matches were played.
+pub spec fn same_fixtures(one: [Match], other: [Match]) -> Bool {
+  one.size == other.size and every at in 0..one.size {
+    one[at].home == other[at].home and one[at].away == other[at].away
+  }
+}
+
 // Every match is between teams of the league, and every pair of them is listed exactly once.
 pub spec fn is_round_robin(matches: [Match], team_count: Int) -> Bool {
   (every game in matches { game.away < team_count })

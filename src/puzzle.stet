@@ -2,7 +2,7 @@
 import random
 import ./key/chain { is_deducible, is_only_answer }
 import ./league { Column, Match, column_total, includes, is_round_robin, total }
-import ./search { find_rival, goal_limit, has_no_rival, is_limited, same_fixtures }
+import ./search { find_rival, goal_limit, has_no_rival, is_limited }
 import ./standings { Cell, Row, Table, fits }
 
 // An invented season can be thrown away if it makes no puzzle, and a real one can't.
@@ -86,7 +86,7 @@ pub fn Puzzle.restore(self, cell: Cell) -> Restored {
 }
 
 // Returns none if even the whole table doesn't settle the results.
-pub fn Puzzle.of(results: [Match], team_count: Size, edit rng: random.Rng) -> Puzzle? {
+pub fn Puzzle.of_invented(results: [Match], team_count: Size, edit rng: random.Rng) -> Puzzle? {
   proved require is_round_robin(results, team_count)
   claim if result is some(puzzle) {
     puzzle.origin == :invented

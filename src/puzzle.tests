@@ -4,12 +4,13 @@ import ./season { TeamCount }
 
 test "results that the whole table doesn't settle make no puzzle" {
   var rng = random.new(1)
-  expect Puzzle.of(matches_of(3, "1-0 0-1 1-0"), 3, edit rng) is none
+  expect Puzzle.of_invented(matches_of(3, "1-0 0-1 1-0"), 3, edit rng) is none
 }
 
 test "results that it does settle make one, with most of the table smudged" (seed: Int) {
   var rng = random.new(seed)
-  puzzle = Puzzle.of(matches_of(4, "2-1 0-0 3-3 - 0-4 -"), 4, edit rng) else panic("no puzzle")
+  puzzle =
+    Puzzle.of_invented(matches_of(4, "2-1 0-0 3-3 - 0-4 -"), 4, edit rng) else panic("no puzzle")
   expect puzzle.standings.rows.sum(row => row.entries.count(entry => entry is none)) >= 14
 }
 

@@ -1,15 +1,8 @@
 // Works out whether a table's results can be recovered, by searching for a second set that fits it.
-import ./league { Column, Goals, Match, Score, Team, points_for_win, total }
+import ./league { Column, Goals, Match, Score, Team, points_for_win, same_fixtures, total }
 import ./standings { Row, fits, row_fits }
 
 part proofs/search
-
-// The same teams meet, whatever the scores are and whether or not the matches were played.
-pub spec fn same_fixtures(one: [Match], other: [Match]) -> Bool {
-  one.size == other.size and every at in 0..one.size {
-    one[at].home == other[at].home and one[at].away == other[at].away
-  }
-}
 
 // No other results fit these rows, however high their scores.
 pub spec fn has_no_rival(rows: [Row], matches: [Match]) -> Bool {

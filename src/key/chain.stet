@@ -1,6 +1,5 @@
 // Boils down all that the rules find to a chain of steps that leads to the results.
-import ../league { Match, includes, is_round_robin }
-import ../search { same_fixtures }
+import ../league { Match, includes, is_round_robin, same_fixtures }
 import ../standings { Table, fits }
 import ./facts { Fact, Knowledge, all_hold, is_entry, is_result }
 import ./rules { Finding, Rule }

@@ -46,7 +46,7 @@ test "a chain uses only what came before, and ends at the results" (
 ) {
   var rng = random.new(seed)
   results = season.play(team_count, rng.between(0, season.match_count(team_count)), edit rng)
-  puzzle = Puzzle.of(results, team_count, edit rng) else return
+  puzzle = Puzzle.of_invented(results, team_count, edit rng) else return
   steps = deduce(puzzle.standings, []) else return
 
   var stated = facts.entries_of(puzzle.standings)
