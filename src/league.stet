@@ -106,19 +106,23 @@ pub spec fn column_total(matches: [Match], team_count: Int, column: Column) -> I
   range_list(0, team_count).sum(team => total(matches, team, column))
 }
 
-// The goals that the teams scored add up to the goals that they conceded.
-pub proof fn goals_balance(matches: [Match], team_count: Size) {
+// The goals that the teams scored add up to the goals that they conceded, and their wins to their
+// losses. Each game, and each draw, counts for two teams.
+pub proof fn columns_balance(matches: [Match], team_count: Size) {
   require every game in matches { game.away < team_count }
   claim column_total(matches, team_count, :scored) == column_total(matches, team_count, :conceded)
+  claim column_total(matches, team_count, :won) == column_total(matches, team_count, :lost)
+  claim column_total(matches, team_count, :played) % 2 == 0
+  claim column_total(matches, team_count, :drawn) % 2 == 0
 
   if matches.last() is some(game) {
     earlier = matches[..matches.size - 1]
-    goals_balance(earlier, team_count)
-    goals_of_one_more(earlier, game, team_count)
+    columns_balance(earlier, team_count)
+    columns_of_one_more(earlier, game, team_count)
   }
 }
 
-proof fn goals_of_one_more(earlier: [Match], game: Match, team_count: Size) {
+proof fn columns_of_one_more(earlier: [Match], game: Match, team_count: Size) {
   claim every column: Column {
     column_total(earlier + [game], team_count, column)
       == column_total(earlier, team_count, column)
@@ -126,5 +130,5 @@ proof fn goals_of_one_more(earlier: [Match], game: Match, team_count: Size) {
         + (if game.away < team_count { game.share(game.away, column) } else { 0 })
   }
 
-  if team_count > 0 { goals_of_one_more(earlier, game, team_count - 1) }
+  if team_count > 0 { columns_of_one_more(earlier, game, team_count - 1) }
 }

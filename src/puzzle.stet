@@ -65,7 +65,7 @@ pub proof fn goals_are_accounted_for(puzzle: Puzzle, at: Size) {
   claim column_total(puzzle.results, rows.size, :scored)
     == column_total(puzzle.results, rows.size, :conceded)
 
-  league.goals_balance(puzzle.results, rows.size)
+  league.columns_balance(puzzle.results, rows.size)
 }
 
 // One place in the table, as the key shows it.

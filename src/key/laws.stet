@@ -32,6 +32,11 @@ pub proof fn amount_is_total(matches: [Match], team: Team, column: Column) {
   claim amount(matches, team, team, stat_of(column)) == total(matches, team, column)
 }
 
+pub proof fn difference_is_of_totals(matches: [Match], team: Team) {
+  claim amount(matches, team, team, :difference)
+    == total(matches, team, :scored) - total(matches, team, :conceded)
+}
+
 pub spec fn tally_of(matches: [Match], team: Int, other: Int) -> Tally {
   Tally {
     won: amount(matches, team, other, :won),
@@ -115,35 +120,4 @@ proof fn games_against_first(matches: [Match], team_count: Int, team: Int, count
   claim against_first(matches, team, count, :played) <= if team < count { count - 1 } else { count }
 
   if count > 0 { games_against_first(matches, team_count, team, count - 1) }
-}
-
-// What the first `count` teams' entries for this stat add up to.
-pub spec fn column_sum(matches: [Match], count: Int, stat: Stat) -> Int {
-  if count <= 0 { return 0 }
-  column_sum(matches, count - 1, stat) + amount(matches, count - 1, count - 1, stat)
-}
-
-pub proof fn columns_balance(matches: [Match], team_count: Int) {
-  require every game in matches { game.away < team_count }
-  claim column_sum(matches, team_count, :scored) == column_sum(matches, team_count, :conceded)
-  claim column_sum(matches, team_count, :won) == column_sum(matches, team_count, :lost)
-  claim column_sum(matches, team_count, :difference) == 0
-  claim column_sum(matches, team_count, :played) % 2 == 0
-  claim column_sum(matches, team_count, :drawn) % 2 == 0
-
-  if matches.last() is some(game) {
-    columns_balance(matches[..matches.size - 1], team_count)
-    column_of_one_more(matches[..matches.size - 1], game, team_count)
-  }
-}
-
-proof fn column_of_one_more(earlier: [Match], game: Match, count: Int) {
-  claim every stat: Stat {
-    column_sum(earlier + [game], count, stat)
-      == column_sum(earlier, count, stat)
-        + (if game.home < count { share_of(game, game.home, stat) } else { 0 })
-        + (if game.away < count { share_of(game, game.away, stat) } else { 0 })
-  }
-
-  if count > 0 { column_of_one_more(earlier, game, count - 1) }
 }

@@ -1,9 +1,9 @@
 // The kinds of deduction that a key is made of. Each is small enough to check by eye.
-import ../league { Match, Team }
+import ../league { Column, Match, Team, column_total }
 import ./facts { Fact, Knowledge, Quantity, all_hold, entry, share }
 import ./laws
 import ./ranges { Range, between, exactly }
-import ./records { Stat }
+import ./records { Stat, stat_of }
 
 part proofs/rules
 
@@ -82,7 +82,7 @@ fn Rule.findings(self, known: Knowledge) -> List<Fact>? {
   claim every matches: [Match] {
     if @is_law(known.team_count) and known.allows(matches) { are_true(result, known, matches) }
   } by {
-    laws.columns_balance(matches, known.team_count)
+    league.columns_balance(matches, known.team_count)
   }
 
   match self {
@@ -122,8 +122,8 @@ fn shares_of(known: Knowledge, team: Team, stat: Stat) -> List<Quantity> {
 
 fn column_of(known: Knowledge, stat: Stat) -> List<Quantity> {
   claim are_in(result, known)
-  claim every matches: [Match] {
-    sum_of(result, matches) == laws.column_sum(matches, known.team_count, stat)
+  claim every matches: [Match] { adds_up_to_column(result, known.team_count, stat, matches) } by {
+    entries_add_up(result, stat, matches)
   }
 
   List.filled_by(known.team_count, team => entry(team, stat))

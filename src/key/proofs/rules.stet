@@ -9,6 +9,36 @@ spec fn sum_of(quantities: [Quantity], matches: [Match]) -> Int {
   quantities.sum(quantity => quantity.value(matches))
 }
 
+// Goal difference has no column of its own, but is what two of the others leave.
+spec fn adds_up_to_column(entries: [Quantity], count: Int, stat: Stat, matches: [Match]) -> Bool {
+  if stat == :difference {
+    return sum_of(entries, matches)
+      == column_total(matches, count, :scored) - column_total(matches, count, :conceded)
+  }
+
+  every column: Column {
+    if stat == stat_of(column) {
+      sum_of(entries, matches) == column_total(matches, count, column)
+    }
+  }
+}
+
+proof fn entries_add_up(entries: [Quantity], stat: Stat, matches: [Match]) {
+  require every team in 0..entries.size { entries[team] == entry(team, stat) }
+  claim adds_up_to_column(entries, entries.size, stat, matches)
+
+  if entries.size > 0 {
+    team = entries.size - 1
+    entries_add_up(entries[..team], stat, matches)
+    laws.difference_is_of_totals(matches, team)
+    prove every column: Column {
+      entry(team, stat_of(column)).value(matches) == league.total(matches, team, column)
+    } by {
+      laws.amount_is_total(matches, team, column)
+    }
+  }
+}
+
 spec fn have_equal_sums(
   known: Knowledge,
   left: [Quantity],
