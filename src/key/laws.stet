@@ -72,10 +72,6 @@ pub proof fn sides_agree(matches: [Match], team: Int, other: Int) {
 pub proof fn teams_meet_once(matches: [Match], team_count: Int, team: Int, other: Int) {
   require is_round_robin(matches, team_count), team != other
   claim amount(matches, team, other, :played) <= 1
-
-  if matches.find_where(game => part(game, team, other, :played) != 0) is none {
-    sum_bounds(matches, game => part(game, team, other, :played), 0, 0)
-  }
 }
 
 // What a team's matches against the first `count` teams add up to.

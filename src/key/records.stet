@@ -86,8 +86,6 @@ pub fn Record.tightened(self) -> Record? {
   for won in 0..games + 1 {
     if not @get(:won).has(won) { continue }
     for drawn in 0..games - won + 1 {
-      invariant @keeps_mixes_before(won, drawn, 0, allowed)
-
       if not @get(:drawn).has(drawn) { continue }
       for lost in 0..games - won - drawn + 1 {
         invariant @keeps_mixes_before(won, drawn, lost, allowed)

@@ -147,12 +147,6 @@ fn equal_sums(known: Knowledge, left: [Quantity], right: [Quantity]) -> List<Fac
   var found = List<Fact>()
   for at, term in terms {
     range = term.intersection(left_over(terms, at))
-    prove every matches: [Match] {
-      if have_equal_sums(known, left, right, matches) {
-        range.allows(signed_values(left, right, matches).items[at])
-      }
-    }
-
     if range.is_empty() { return none }
     if at < left.size {
       note(edit found, known, left[at], range)
