@@ -41,21 +41,28 @@ The league:
 - The table has the columns P, W, D, L, F, A and Pts, and any of them may be smudged.
 - Which matches have been played is part of the answer, so a 0–0 draw and an unplayed match count as
   different results.
-- Teams are listed by name, since their rank would be a clue.
+- Teams are listed in alphabetical order, since their rank would be a clue.
 - No invented team scores more than six goals in a match, but the solver isn't told that.
 - An invented season is thrown away if its whole table doesn't settle the results, or if its smudged
   table would need a guess. Of eight that remain, the one with the liveliest scores and a short key is
   printed.
 
 A results file:
-- Any of Unicode's white space parts words, and a `#` may be indented. Only a small `v` means not
-  played.
+- A line ends at a line feed, a carriage return, a vertical tab, a form feed, U+0085, U+2028 or U+2029.
+  CRLF is one ending. A byte-order mark is skipped wherever it stands, as in two files that were joined.
+- Any of Unicode's white space parts words. A score has a hyphen or an en dash, and only a small `v`
+  means not played.
+- Any line that starts with `#`, even indented, is a comment, unless rule 15 has it refused. So `#March`
+  is a comment, and `#1 Club 3-0 Oak` is refused. `Team #1` is a valid name.
+- A name has something visible in it, and no control characters. The marks that change the direction of
+  text count as those, since they could turn a score round. So do U+FFFE and U+FFFF, which an SVG file
+  can't hold.
 - A name's length is counted in code points, so an accent that's typed apart from its letter counts as
   one. Two names that differ only in how an accent was typed are alike.
-- The invisible marks that change the direction of text count as control characters, since they could
-  turn a score round. So do U+FFFE and U+FFFF, which an SVG file can't hold.
-- Punctuation is what Unicode calls so. That takes in `&`, `#` and `@`, but not symbols such as `+`,
-  `´` or emoji. Two names that are nothing but punctuation are alike.
+- The invisible characters are Unicode's default ignorable ones, and punctuation is what Unicode calls
+  so. That takes in `&`, `#` and `@`, but not symbols such as `+`, `´` or emoji. Two names that are
+  nothing but punctuation are alike.
+- If two names are alike, the line at fault is the first with the second spelling.
 
 The page:
 - Nothing overlaps, even with five teams and the longest names. No type in the key or in a hint is
@@ -72,7 +79,8 @@ The page:
 - The puzzle's introduction says if any results are given. In the key's grid they're in bold.
 
 A hint:
-- It's its step's sentences word for word, without the number or the heading, and wraps within the
-  margins. A step that cites another only in its "→" line still isn't a hint.
+- It reads "Hint:" and then its step's sentences, word for word, without the number or the heading. It
+  stands under the puzzle's grid, and wraps within the margins.
+- A step cites another even if only its "→" line does, so it isn't a hint.
 - It may give a limit ("won at most 1 game"), a goal difference, who won or drew a match, or one side's
   goals.
